@@ -7,6 +7,7 @@ import keys
 import sql { Row }
 import server/auth
 import server/http { SignedIn }
+import server/row_ids
 import server/tables
 import server/verbs { NoDatabase }
 
@@ -36,6 +37,16 @@ pub Farmer is verbs.Caller<Text> {
   checks = refused_roles([:farmer])
   fn admit(take by: SignedIn<Text>, _given: (), edit _tx: NoDatabase) -> Farmer {
     Farmer { person: admit_roles(by, [:farmer]) }
+  }
+}
+
+// Anyone with an account.
+pub check Member { person: Person }
+
+pub Member is verbs.Caller<Text> {
+  checks = refused_roles(Role.all)
+  fn admit(take by: SignedIn<Text>, _given: (), edit _tx: NoDatabase) -> Member {
+    Member { person: admit_roles(by, Role.all) }
   }
 }
 
@@ -71,3 +82,24 @@ Accounts is tables.Shared {
 }
 
 pub fn accounts(_: Farmer) -> sql.Writable<Accounts, sql.Everyone> { Accounts.rows() }
+
+// ## Ponds
+
+pub type Ponds {}
+Ponds is tables.Shared { name = "pond" }
+
+pub Ponds is row_ids.Table {
+  Key = Int
+  fn column() -> row_ids.Column { Ponds.whole().ids_in("id") }
+}
+
+fn Person.ponds(self) -> sql.Writable<Ponds, sql.Everyone> {
+  match @role {
+    :landowner => Ponds.rows().where("landowner_id = {@id}")
+    :hand | :office | :farmer => Ponds.rows()
+  }
+}
+
+pub fn visible_ponds(member: Member) -> sql.Rows<Ponds> { member.person.ponds().read_only() }
+
+pub fn ponds_to_manage(_: Farmer) -> sql.Writable<Ponds, sql.Everyone> { Ponds.rows() }

@@ -22,5 +22,15 @@ pub Migrations is db.Schema {
         insert into account (name, role) values ('admin', 'farmer')
         """,
     ),
+    db.step(
+      "create_pond",
+      """
+        create table pond (
+          id bigserial primary key,
+          name text not null unique,
+          landowner_id bigint references account);
+        create index pond_by_landowner on pond (landowner_id, id)
+        """,
+    ),
   ]
 }

@@ -31,3 +31,8 @@ pub fn add_person(name: Str, role: Str) -> Person {
   token = farmer().post("/accounts/{id}/token", "").text_at("token")
   Person { id, client: with_token(name, token) }
 }
+
+pub fn add_pond(name: Str, landowner_id: Int? = none) -> Int {
+  body = json.object().put("name", name).put("landowner_id", landowner_id).finish()
+  farmer().post("/ponds", body).int_at("id")
+}
