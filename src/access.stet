@@ -5,6 +5,7 @@ import error
 import json { Json }
 import keys
 import sql { Row }
+import time { Date }
 import server/auth
 import server/http { SignedIn }
 import server/row_ids
@@ -47,6 +48,26 @@ pub Member is verbs.Caller<Text> {
   checks = refused_roles(Role.all)
   fn admit(take by: SignedIn<Text>, _given: (), edit _tx: NoDatabase) -> Member {
     Member { person: admit_roles(by, Role.all) }
+  }
+}
+
+// Enters prices and loads.
+pub check Office { person: Person }
+
+pub Office is verbs.Caller<Text> {
+  checks = refused_roles([:office, :farmer])
+  fn admit(take by: SignedIn<Text>, _given: (), edit _tx: NoDatabase) -> Office {
+    Office { person: admit_roles(by, [:office, :farmer]) }
+  }
+}
+
+// Logs runs.
+pub check Crew { person: Person }
+
+pub Crew is verbs.Caller<Text> {
+  checks = refused_roles([:hand, :office, :farmer])
+  fn admit(take by: SignedIn<Text>, _given: (), edit _tx: NoDatabase) -> Crew {
+    Crew { person: admit_roles(by, [:hand, :office, :farmer]) }
   }
 }
 
@@ -103,3 +124,17 @@ fn Person.ponds(self) -> sql.Writable<Ponds, sql.Everyone> {
 pub fn visible_ponds(member: Member) -> sql.Rows<Ponds> { member.person.ponds().read_only() }
 
 pub fn ponds_to_manage(_: Farmer) -> sql.Writable<Ponds, sql.Everyone> { Ponds.rows() }
+
+// ## Prices
+
+pub type Prices {}
+Prices is tables.Shared { name = "price" }
+
+pub fn prices(_: Office) -> sql.Writable<Prices, sql.Everyone> { Prices.rows() }
+
+pub data PricedItem is Row { item: Text, since: Date }
+
+// What has a price, and since when, without the amounts.
+pub fn priced_items(_: Crew) -> sql.Rows<PricedItem> {
+  "select item, min(from_day) as since from {Prices.rows()} group by item"
+}

@@ -32,5 +32,15 @@ pub Migrations is db.Schema {
         create index pond_by_landowner on pond (landowner_id, id)
         """,
     ),
+    db.step(
+      "create_price",
+      """
+        create table price (
+          item text not null,
+          from_day date not null,
+          price numeric(7, 3) not null check (price between 0 and 1000),
+          primary key (item, from_day))
+        """,
+    ),
   ]
 }

@@ -12,10 +12,12 @@ import ./access
 import ./accounts
 import ./database
 import ./ponds
+import ./prices
 
 fn add_routes(edit router: http.Router<Text>) {
   accounts.add_routes(edit router)
   ponds.add_routes(edit router)
+  prices.add_routes(edit router)
   router.health("/healthz", () => true)
 }
 
