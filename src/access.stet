@@ -71,6 +71,8 @@ pub Crew is verbs.Caller<Text> {
   }
 }
 
+pub fn Crew.id(self) -> Int { @person.id }
+
 // The first migration adds this account, which is a farmer's.
 const admin_id: Str = "1"
 
@@ -123,6 +125,8 @@ fn Person.ponds(self) -> sql.Writable<Ponds, sql.Everyone> {
 
 pub fn visible_ponds(member: Member) -> sql.Rows<Ponds> { member.person.ponds().read_only() }
 
+pub fn ponds_to_run(_: Crew) -> sql.Rows<Ponds> { Ponds.rows().read_only() }
+
 pub fn ponds_to_manage(_: Farmer) -> sql.Writable<Ponds, sql.Everyone> { Ponds.rows() }
 
 // ## Prices
@@ -138,3 +142,28 @@ pub data PricedItem is Row { item: Text, since: Date }
 pub fn priced_items(_: Crew) -> sql.Rows<PricedItem> {
   "select item, min(from_day) as since from {Prices.rows()} group by item"
 }
+
+// ## Runs
+
+pub type Runs {}
+
+Runs is tables.Shared {
+  name = "run"
+  fixed = ["logged_by"]
+}
+
+pub Runs is row_ids.Table {
+  Key = Int
+  fn column() -> row_ids.Column { Runs.whole().ids_in("id") }
+}
+
+// A run is seen by whoever sees its pond.
+fn Person.runs(self) -> sql.Rows<Runs> {
+  Runs.rows().where("pond_id in (select pond.id from {@ponds()})").read_only()
+}
+
+pub fn visible_runs(member: Member) -> sql.Rows<Runs> { member.person.runs() }
+
+pub fn all_runs(_: Office) -> sql.Rows<Runs> { Runs.rows().read_only() }
+
+pub fn runs_to_log(_: Crew) -> sql.Writable<Runs, sql.Everyone> { Runs.rows() }

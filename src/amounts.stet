@@ -3,6 +3,10 @@
 pub type Usd = Decimal(2)
 pub type Pounds = Decimal(2)
 
+pub type Traps = Int where 1 <= it <= 100_000
+pub type Sacks = Int where 0 <= it <= 10_000
+pub type Fahrenheit = Int where 32 <= it <= 110
+
 // Pounds of bait or crawfish, gallons of fuel, or hours of labor.
 pub type Quantity = Decimal(2) where 0 <= it <= 100_000
 

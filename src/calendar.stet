@@ -1,5 +1,12 @@
 // Days and seasons, as the farm counts them.
 import time { Date }
+import tzdata
 
 // A date that the service accepts. The range catches a mistyped year.
 pub type Day = Date where 2000 <= it.year <= 2999
+
+// Today's date in Louisiana.
+pub fn today() -> Date {
+  central = tzdata.load("America/Chicago") else panic("that zone is built in")
+  central.to_local(Clock.now()).date
+}

@@ -42,5 +42,24 @@ pub Migrations is db.Schema {
           primary key (item, from_day))
         """,
     ),
+    db.step(
+      "create_run",
+      """
+        create table run (
+          id bigserial primary key,
+          pond_id bigint not null references pond,
+          day date not null,
+          traps integer not null check (traps between 1 and 100000),
+          sacks integer not null check (sacks between 0 and 10000),
+          bait text not null,
+          bait_pounds numeric(8, 2) not null check (bait_pounds between 0 and 100000),
+          fuel_gallons numeric(8, 2) not null check (fuel_gallons between 0 and 100000),
+          labor_hours numeric(8, 2) not null check (labor_hours between 0 and 100000),
+          water_f integer check (water_f between 32 and 110),
+          logged_by bigint not null references account,
+          constraint one_run_a_day unique (pond_id, day));
+        create index run_by_day on run (day, id)
+        """,
+    ),
   ]
 }

@@ -1,10 +1,11 @@
 // Helpers for scenes, which run the real server beside an empty database, on a simulated network
 // and clock. The clock starts on 2027-03-01, just after 09:00 UTC.
-import json
+import json { Json }
 import keys { FakeKeys }
 import server/db { Schema }
-import server/scenarios { TestClient, as_user }
+import server/scenarios { Reply, TestClient, as_user }
 import server/test_db
+import ./amounts { Quantity, UnitPrice }
 import ./database
 import ./main as server
 
@@ -36,3 +37,39 @@ pub fn add_pond(name: Str, landowner_id: Int? = none) -> Int {
   body = json.object().put("name", name).put("landowner_id", landowner_id).finish()
   farmer().post("/ponds", body).int_at("id")
 }
+
+pub fn set_price(item: Str, from: Str, price: UnitPrice) {
+  body = json.object().put("price", price).finish()
+  expect farmer().put("/prices/{item}/{from}", body).status() == 204
+}
+
+// A server whose office has entered its prices.
+pub fn with_farm(scene: fn()) {
+  with_server(() => {
+    set_price("shad", "2025-01-01", 0.50)
+    set_price("pellets", "2025-01-01", 0.25)
+    set_price("fuel", "2025-01-01", 3)
+    set_price("labor", "2025-01-01", 16)
+    scene()
+  })
+}
+
+// A run to log. With these defaults it costs $100: 50 for bait, 18 for fuel and 32 for labor.
+pub data Trip is Json {
+  pond_id: Int,
+  day: Text,
+  traps: Int = 400,
+  sacks: Int = 4,
+  bait: Text = "shad",
+  bait_pounds: Quantity = 100,
+  fuel_gallons: Quantity = 6,
+  labor_hours: Quantity = 2,
+  water_f: Int? = 62,
+}
+
+pub fn Trip.post(self, client: TestClient = farmer()) -> Reply {
+  client.post("/runs", json.encode(self))
+}
+
+// Returns the run's id.
+pub fn Trip.log(self, client: TestClient = farmer()) -> Int { @post(client).int_at("id") }

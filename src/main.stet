@@ -13,11 +13,13 @@ import ./accounts
 import ./database
 import ./ponds
 import ./prices
+import ./runs
 
 fn add_routes(edit router: http.Router<Text>) {
   accounts.add_routes(edit router)
   ponds.add_routes(edit router)
   prices.add_routes(edit router)
+  runs.add_routes(edit router)
   router.health("/healthz", () => true)
 }
 

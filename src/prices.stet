@@ -1,5 +1,6 @@
 // What the farm pays for bait, fuel and labor. A price holds from its day until the item's next
 // price, so a rise doesn't change what earlier runs cost.
+import error
 import json { Json }
 import sql { Row }
 import time { Date }
@@ -39,7 +40,18 @@ fn set_price(office: Office, edit tx: Tx, item: Item, from: Day, new: NewPrice) 
 }
 
 fn remove_price(office: Office, edit tx: Tx, item: Item, from: Day) {
-  tx.must_change("delete from {access.prices(office)} where item = {item} and from_day = {from}")
+  prices = access.prices(office)
+  tx.must_change("delete from {prices} where item = {item} and from_day = {from}")
+
+  unpriced_run = tx.one<Int>("""
+    select id from {access.all_runs(office)}
+    where {item} in (run.bait, 'fuel', 'labor')
+      and not exists (select 1 from {prices} where item = {item} and from_day <= run.day)
+    limit 1
+    """)
+  if unpriced_run is not none {
+    fail error.conflict("A run would be left with no price.", code: "price_in_use")
+  }
 }
 
 fn list_baits(crew: Crew, paging: owned.Wanted<100>) -> Page<Bait> {

@@ -1,0 +1,88 @@
+import keys
+import tasks
+import server/scenarios { move_clock }
+import ./farm { Trip, add_person, add_pond, farmer, with_farm, with_server }
+
+with scenarios
+with Keys, KeyChecks = farm.test_keys()
+
+test "a hand logs runs, and a landowner sees those of their own ponds" {
+  with_farm(() => {
+    (ann, hal) = (add_person("ann", "landowner"), add_person("hal", "hand"))
+    (north, home) = (add_pond("North", ann.id), add_pond("Home"))
+    logged = Trip { pond_id: north, day: "2027-02-20" }.post(hal.client)
+    expect logged.status() == 201 and logged.int_at("logged_by") == hal.id
+    _ = Trip { pond_id: north, day: "2027-02-22" }.log()
+    _ = Trip { pond_id: home, day: "2027-02-21" }.log()
+
+    expect hal.client.get("/runs").text_at("items.0.day") == "2027-02-22"
+    expect hal.client.get("/runs?from=2027-02-21&to=2027-02-21").int_at("items.size") == 1
+    expect ann.client.get("/runs").int_at("items.size") == 2
+    expect ann.client.get("/runs").json_at("items.1") == logged.body
+    expect ann.client.get("/runs?pond_id={home}").int_at("items.size") == 0
+    expect Trip { pond_id: north, day: "2027-02-23" }.post(ann.client).status() == 403
+  })
+}
+
+test "a run needs a pond, some traps and a bait" {
+  with_farm(() => {
+    trip = Trip { pond_id: add_pond("North"), day: "2027-02-20" }
+    expect Trip { ..trip, pond_id: 99 }.post().text_at("field") == "pond_id"
+    expect Trip { ..trip, traps: 0 }.post().text_at("field") == "traps"
+    expect Trip { ..trip, sacks: -1 }.post().text_at("field") == "sacks"
+    expect Trip { ..trip, bait: "fuel" }.post().text_at("field") == "bait"
+    expect Trip { ..trip, sacks: 0, water_f: none }.post().status() == 201
+  })
+}
+
+test "a run can't be logged before its day has come in Louisiana" {
+  with_farm(() => {
+    trip = Trip { pond_id: add_pond("North"), day: "2027-03-02" }
+    move_clock(20h)  // It's now 05:00 UTC on that day, which is 23:00 the night before on the farm.
+    expect trip.post().text_at("field") == "day"
+    move_clock(1h)
+    expect trip.post().status() == 201
+  })
+}
+
+test "no run is ever without a price for its bait, its fuel and its labor" {
+  with_server(() => {
+    trip = Trip { pond_id: add_pond("North"), day: "2027-02-20" }
+    items = ["shad", "fuel", "labor"]
+    for item in items { farm.set_price(item, "2027-02-20", 1) }
+    for item in items {
+      farm.set_price(item, "2027-02-21", 2)
+      expect farmer().delete("/prices/{item}/2027-02-20").status() == 204
+      expect trip.post().text_at("code") == "no_price"
+      farm.set_price(item, "2027-02-20", 1)
+    }
+
+    _ = trip.log()
+    for item in items {
+      expect farmer().delete("/prices/{item}/2027-02-20").text_at("code") == "price_in_use"
+      farm.set_price(item, "2027-01-01", 3)
+      expect farmer().delete("/prices/{item}/2027-02-20").status() == 204
+    }
+  })
+}
+
+test "when two hands log the same run at once, it's counted once" {
+  with_farm(() => {
+    hands = [add_person("hal", "hand").client, add_person("ida", "hand").client]
+    trip = Trip { pond_id: add_pond("North"), day: "2027-02-20" }
+    statuses = tasks.map_index(2, i => trip.post(hands[i]).status())
+    expect statuses.sorted() == [201, 409]
+  })
+}
+
+test "when a run is logged as its price is removed, one of them is refused" {
+  with_farm(() => {
+    trip = Trip { pond_id: add_pond("North"), day: "2027-02-20" }
+    statuses = tasks.map_index(2, i => {
+      reply = if i == 0 { trip.post() } else { farmer().delete("/prices/shad/2025-01-01") }
+      reply.status()
+    })
+
+    expect statuses == [201, 409] or statuses == [409, 204]
+  })
+}
