@@ -167,3 +167,26 @@ pub fn visible_runs(member: Member) -> sql.Rows<Runs> { member.person.runs() }
 pub fn all_runs(_: Office) -> sql.Rows<Runs> { Runs.rows().read_only() }
 
 pub fn runs_to_log(_: Crew) -> sql.Writable<Runs, sql.Everyone> { Runs.rows() }
+
+// ## Loads
+// A load mixes several landowners' ponds, so only the office sees it whole.
+
+pub type Loads {}
+Loads is tables.Shared { name = "load" }
+
+pub Loads is row_ids.Table {
+  Key = Int
+  fn column() -> row_ids.Column { Loads.whole().ids_in("id") }
+}
+
+pub type LoadLines {}
+LoadLines is tables.Shared { name = "load_line" }
+
+pub type Shares {}
+Shares is tables.Shared { name = "share" }
+
+pub fn loads(_: Office) -> sql.Writable<Loads, sql.Everyone> { Loads.rows() }
+
+pub fn load_lines(_: Office) -> sql.Writable<LoadLines, sql.Everyone> { LoadLines.rows() }
+
+pub fn shares(_: Office) -> sql.Writable<Shares, sql.Everyone> { Shares.rows() }

@@ -1,4 +1,5 @@
 // Days and seasons, as the farm counts them.
+import error
 import time { Date }
 import tzdata
 
@@ -9,4 +10,11 @@ pub type Day = Date where 2000 <= it.year <= 2999
 pub fn today() -> Date {
   central = tzdata.load("America/Chicago") else panic("that zone is built in")
   central.to_local(Clock.now()).date
+}
+
+// Refuses a request whose `day` field is in the future.
+pub fn check_has_come(day: Day) {
+  if day > today() {
+    fail error.with_field(error.bad_request("hasn't come yet"), "day")
+  }
 }

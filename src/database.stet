@@ -1,5 +1,6 @@
 // The tables, and the rules that the database itself keeps.
 import server/db
+import server/db_rules
 import server/idempotency_sql
 
 pub type Migrations {}
@@ -60,6 +61,58 @@ pub Migrations is db.Schema {
           constraint one_run_a_day unique (pond_id, day));
         create index run_by_day on run (day, id)
         """,
+    ),
+    db.step(
+      "create_load",
+      """
+        create table load (
+          id bigserial primary key,
+          day date not null,
+          buyer text not null,
+          pounds numeric(8, 2) not null check (pounds > 0),
+          revenue numeric(11, 2) not null);
+        create index load_by_day on load (day, id);
+        create table load_line (
+          load_id bigint not null references load on delete cascade,
+          grade text not null,
+          pounds numeric(8, 2) not null check (pounds > 0 and pounds <= 100000),
+          price numeric(7, 3) not null check (price between 0 and 1000),
+          primary key (load_id, grade));
+        create table share (
+          load_id bigint not null references load on delete cascade,
+          run_id bigint not null references run,
+          sacks integer not null check (sacks > 0),
+          pounds numeric(8, 2) not null check (pounds >= 0),
+          revenue numeric(11, 2) not null check (revenue >= 0),
+          primary key (load_id, run_id));
+        create index share_by_run on share (run_id)
+        """,
+    ),
+    db_rules.always(
+      "load_adds_up",
+      "load",
+      """
+        pounds = (select sum(pounds) from load_line where load_id = load.id)
+        and pounds = (select sum(pounds) from share where load_id = load.id)
+        and revenue = (select sum(round(pounds * price, 2)) from load_line where load_id = load.id)
+        and revenue = (select sum(revenue) from share where load_id = load.id)
+        """,
+    ),
+    db_rules.always(
+      "sacks_are_sold_once",
+      "run",
+      "sacks >= (select coalesce(sum(sacks), 0) from share where run_id = run.id)",
+      message: "A run would have more sacks sold than it landed.",
+    ),
+    db_rules.always(
+      "landed_before_sold",
+      "run",
+      """
+        not exists (
+          select 1 from share join load on load.id = share.load_id
+          where share.run_id = run.id and load.day < run.day)
+        """,
+      message: "A run's sacks would be sold before the day that they were landed.",
     ),
   ]
 }

@@ -73,3 +73,31 @@ pub fn Trip.post(self, client: TestClient = farmer()) -> Reply {
 
 // Returns the run's id.
 pub fn Trip.log(self, client: TestClient = farmer()) -> Int { @post(client).int_at("id") }
+
+data TicketLine is Json { grade: Text, pounds: Quantity, price: UnitPrice }
+data TicketPart is Json { run_id: Int, sacks: Int }
+data Ticket is Json { day: Text, buyer: Text, grades: List<TicketLine>, runs: List<TicketPart> }
+
+// The body of a load that has one grade. Each of `runs` is a run's id and a number of sacks.
+pub fn ticket(
+  runs: [(Int, Int)],
+  pounds: Quantity,
+  price: UnitPrice = 2,
+  day: Str = "2027-03-01",
+) -> Text {
+  json.encode(Ticket {
+    day,
+    buyer: "Boudreaux's",
+    grades: [TicketLine { grade: "field_run", pounds, price }],
+    runs: runs.map(((run_id, sacks)) => TicketPart { run_id, sacks }),
+  })
+}
+
+pub fn sell(
+  runs: [(Int, Int)],
+  pounds: Quantity,
+  price: UnitPrice = 2,
+  day: Str = "2027-03-01",
+) -> Reply {
+  farmer().post("/loads", ticket(runs, pounds, price, day))
+}

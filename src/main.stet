@@ -14,12 +14,14 @@ import ./database
 import ./ponds
 import ./prices
 import ./runs
+import ./loads
 
 fn add_routes(edit router: http.Router<Text>) {
   accounts.add_routes(edit router)
   ponds.add_routes(edit router)
   prices.add_routes(edit router)
   runs.add_routes(edit router)
+  loads.add_routes(edit router)
   router.health("/healthz", () => true)
 }
 

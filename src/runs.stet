@@ -62,10 +62,7 @@ fn log_run(crew: Crew, edit tx: Tx, new: Entry) -> Created<Run> {
 }
 
 fn check_entry(edit tx: Tx, crew: Crew, entry: Entry) {
-  if entry.day > calendar.today() {
-    fail error.with_field(error.bad_request("hasn't come yet"), "day")
-  }
-
+  calendar.check_has_come(entry.day)
   if tx.one<Int>("select id from {access.ponds_to_run(crew)} where id = {entry.pond_id}") is none {
     fail error.with_field(error.bad_request("isn't a pond"), "pond_id")
   }

@@ -1,0 +1,105 @@
+import keys
+import tasks
+import server/db { Db }
+import server/scenarios
+import server/test_db
+import ./farm { Trip, add_person, add_pond, farmer, sell, ticket, with_farm }
+
+with scenarios
+with Keys, KeyChecks = farm.test_keys()
+
+fn log_run(pond: Str, sacks: Int) -> Int {
+  Trip { pond_id: add_pond(pond), day: "2027-02-20", sacks }.log()
+}
+
+test "a mixed load is priced by grade, and shared by sacks" {
+  with_farm(() => {
+    _ = (log_run("North", 6), log_run("South", 4))
+    office = add_person("olive", "office").client
+    load = office.post(
+      "/loads",
+      """
+        \{"day":"2027-02-21","buyer":"Boudreaux's",
+         "grades":[\{"grade":"peeler","pounds":150,"price":1},\{"grade":"large","pounds":200,"price":3.25}],
+         "runs":[\{"run_id":2,"sacks":4},\{"run_id":1,"sacks":6}]}
+        """,
+    )
+    expect load.status() == 201 and load.json_at("revenue") == "800.00"
+    expect load.json_at("runs.0") == `{"run_id":1,"sacks":6,"pounds":210.00,"revenue":480.00}`
+    expect load.json_at("runs.1") == `{"run_id":2,"sacks":4,"pounds":140.00,"revenue":320.00}`
+    expect office.get("/loads/1").body == load.body
+    expect office.get("/loads").json_at("items.0.pounds") == "350.00"
+  })
+}
+
+test "a run's sacks can go to several buyers, but each only once" {
+  with_farm(() => {
+    run = log_run("North", 6)
+    first = sell([(run, 4)], 140).int_at("id")
+    expect sell([(run, 3)], 105).status() == 409
+    expect sell([(run, 2)], 70).status() == 201
+    expect sell([(run, 1)], 35).status() == 409
+
+    // A load that's corrected or removed gives its sacks back, unless the correction is refused.
+    expect farmer().put("/loads/{first}", ticket([(run, 5)], 175)).status() == 409
+    expect farmer().get("/loads/{first}").int_at("runs.0.sacks") == 4
+    expect farmer().put("/loads/{first}", ticket([(run, 3)], 99)).json_at("runs.0.pounds")
+      == "99.00"
+    expect sell([(run, 1)], 35).status() == 201
+    expect farmer().delete("/loads/{first}").status() == 204
+    expect farmer().put("/loads/{first}", ticket([(run, 3)], 99)).status() == 404
+    expect sell([(run, 3)], 105).status() == 201
+  })
+}
+
+test "a ticket that can't be right is refused" {
+  with_farm(() => {
+    run = log_run("North", 6)
+    expect sell([], 35).text_at("field") == "runs"
+    expect sell([(run, 1), (run, 1)], 70).text_at("field") == "runs"
+    expect sell([(run, 1), (99, 1)], 70).text_at("field") == "runs"
+    expect sell([(run, 0)], 35).status() == 400
+    expect sell([(run, 1)], 0).status() == 400
+    expect sell([(run, 1)], 35, day: "2027-03-02").text_at("field") == "day"
+    expect sell([(run, 1)], 35, day: "2027-02-19").status() == 409
+
+    line = `{"grade":"field_run","pounds":35.00,"price":2.000}`
+    for grades in ["", "{line},{line}"] {
+      body = ticket([(run, 1)], 35).replace(line, grades)
+      expect farmer().post("/loads", body).text_at("field") == "grades"
+    }
+
+    expect farmer().get("/loads").int_at("items.size") == 0
+  })
+}
+
+test "when three loads take the same sacks at once, no more are sold than were landed" {
+  with_farm(() => {
+    run = log_run("North", 6)
+    expect tasks.map_index(3, _ => sell([(run, 3)], 105).status()).sorted() == [201, 201, 409]
+  })
+}
+
+test "a retry doesn't sell twice, even if a reply is lost" {
+  with_farm(() => {
+    body = ticket([(log_run("North", 6), 2)], 70)
+    office = farmer().with_header("idempotency-key", "ticket 1041")
+    _ = simulate(only: [:lost_reply], () => office.post("/loads", body))
+    expect office.post("/loads", body).status() == 201
+    expect farmer().get("/loads").int_at("items.size") == 1
+  })
+}
+
+test "the database refuses a load whose shares don't add up" {
+  with_farm(() => {
+    expect sell([(log_run("North", 6), 6), (log_run("South", 4), 4)], 350).status() == 201
+    with db.Pool = db.new_pool(), Db = test_db.of_scene() {
+      expect db.execute("update share set pounds = pounds + 0.01 where run_id = 1") fails _
+      expect db.execute("update share set revenue = revenue - 0.01 where run_id = 1") fails _
+      expect db.execute("delete from share where run_id = 1") fails _
+      expect db.execute("update load_line set pounds = 349") fails _
+      expect db.execute("update load_line set price = 2.5") fails _
+      expect db.execute("update load set buyer = 'Guidry'") == 1
+    }
+  })
+}
