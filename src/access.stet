@@ -73,6 +73,8 @@ pub Crew is verbs.Caller<Text> {
 
 pub fn Crew.id(self) -> Int { @person.id }
 
+pub fn Crew.member(self) -> Member { Member { person: @person } }
+
 // The first migration adds this account, which is a farmer's.
 const admin_id: Str = "1"
 
@@ -168,6 +170,14 @@ pub fn all_runs(_: Office) -> sql.Rows<Runs> { Runs.rows().read_only() }
 
 pub fn runs_to_log(_: Crew) -> sql.Writable<Runs, sql.Everyone> { Runs.rows() }
 
+// Once a run is in a load, moving it to another pond would move money, so that's the office's job.
+pub fn runs_to_correct(crew: Crew) -> sql.Writable<Runs, sql.Everyone> {
+  if crew.person.role is :office | :farmer { return Runs.rows() }
+  Runs.rows().where("""
+    logged_by = {crew.id()} and not exists (select 1 from {Shares.rows()} where run_id = run.id)
+    """)
+}
+
 // ## Loads
 // A load mixes several landowners' ponds, so only the office sees it whole.
 
@@ -190,3 +200,12 @@ pub fn loads(_: Office) -> sql.Writable<Loads, sql.Everyone> { Loads.rows() }
 pub fn load_lines(_: Office) -> sql.Writable<LoadLines, sql.Everyone> { LoadLines.rows() }
 
 pub fn shares(_: Office) -> sql.Writable<Shares, sql.Everyone> { Shares.rows() }
+
+pub data SoldSacks is Row { run_id: Int, sacks: Int }
+
+// The sacks that each load took from the caller's runs, without the money.
+pub fn sold_sacks(member: Member) -> sql.Rows<SoldSacks> {
+  """
+    select run_id, share.sacks from {Shares.rows()} join {member.person.runs()} on run.id = run_id
+    """
+}

@@ -6,6 +6,7 @@ import sql { Row }
 import server/db { Page, Tx }
 import server/http { Created }
 import server/owned
+import server/row
 import server/row_ids { Id }
 import server/verbs { Verbs }
 import ./access { Crew, Member, Runs }
@@ -16,6 +17,8 @@ import ./prices { Item }
 pub fn add_routes(edit router: http.Router<Text>) {
   router.read("GET /runs", list_runs)
   router.change("POST /runs", log_run)
+  router.change("PATCH /runs/:id", correct_run)
+  router.change("DELETE /runs/:id", remove_run)
 }
 
 type BaitName = Item where it != "fuel" and it != "labor"
@@ -34,15 +37,31 @@ data Entry is Row {
 
 Entry is Json { writes_null = true }
 
-data Run is Json, Row { id: Id<Runs>, entry: format.Flat<Entry>, logged_by: Int }
+data Run is Json, Row { id: Id<Runs>, entry: format.Flat<Entry>, logged_by: Int, sacks_sold: Int }
+data Editable is Row { id: Int, entry: Entry }
 
-data Filter is http.Query { pond_id: Int? = none, from: Day? = none, to: Day? = none }
+data Filter is http.Query {
+  pond_id: Int? = none,
+  from: Day? = none,
+  to: Day? = none,
+  unsold: Bool = false,  // only the runs that have sacks left to sell
+}
+
+fn visible_runs(member: Member) -> sql.Rows<Run> {
+  """
+    select run.*, (
+      select coalesce(sum(sacks), 0) from {access.sold_sacks(member)} sold where run_id = run.id
+    ) as sacks_sold
+    from {access.visible_runs(member)}
+    """
+}
 
 fn list_runs(member: Member, filter: Filter, paging: owned.Wanted<100>) -> Page<Run> {
-  var runs = access.visible_runs(member)
+  var runs = visible_runs(member)
   if filter.pond_id is some(pond_id) { runs = runs.where("pond_id = {pond_id}") }
   if filter.from is some(from) { runs = runs.where("day >= {from}") }
   if filter.to is some(to) { runs = runs.where("day <= {to}") }
+  if filter.unsold { runs = runs.where("sacks_sold < sacks") }
   db.page<Run>(runs, "day desc, id desc", paging.page())
 }
 
@@ -55,10 +74,34 @@ fn log_run(crew: Crew, edit tx: Tx, new: Entry) -> Created<Run> {
       values (
         {new.pond_id}, {new.day}, {new.traps}, {new.sacks}, {new.bait}, {new.bait_pounds},
         {new.fuel_gallons}, {new.labor_hours}, {new.water_f}, {crew.id()})
-      on conflict (pond_id, day) do nothing returning *
+      on conflict (pond_id, day) do nothing returning *, 0 as sacks_sold
       """)
       else fail error.conflict("That pond already has a run on that day.", code: "already_logged")
   )
+}
+
+// The database refuses a correction that disagrees with a load.
+fn correct_run(crew: Crew, edit tx: Tx, id: Int, patch: http.Patch<Entry>) -> Run {
+  run = find_to_correct(edit tx, crew, id)
+  entry = patch.applied_to(run.entry)
+  check_entry(edit tx, crew, entry)
+  tx.save(access.runs_to_correct(crew), run, Editable { id, entry })
+  row.required(tx.find<Run>(visible_runs(crew.member()), id))
+}
+
+fn remove_run(crew: Crew, edit tx: Tx, id: Int) {
+  run = find_to_correct(edit tx, crew, id)
+  if error.found(tx.find<Run>(visible_runs(crew.member()), id)).sacks_sold > 0 {
+    fail error.conflict("Some of that run's sacks are in a load.", code: "already_sold")
+  }
+
+  tx.delete(access.runs_to_correct(crew), run)
+}
+
+fn find_to_correct(edit tx: Tx, crew: Crew, id: Int) -> Editable {
+  _ = error.found(tx.find<Run>(visible_runs(crew.member()), id))
+  tx.find<Editable>(access.runs_to_correct(crew), id)
+    else fail error.forbidden("A hand can only correct their own run, before any of it is sold.")
 }
 
 fn check_entry(edit tx: Tx, crew: Crew, entry: Entry) {

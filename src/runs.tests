@@ -1,7 +1,7 @@
 import keys
 import tasks
 import server/scenarios { move_clock }
-import ./farm { Trip, add_person, add_pond, farmer, with_farm, with_server }
+import ./farm { Trip, add_person, add_pond, farmer, sell, with_farm, with_server }
 
 with scenarios
 with Keys, KeyChecks = farm.test_keys()
@@ -84,5 +84,59 @@ test "when a run is logged as its price is removed, one of them is refused" {
     })
 
     expect statuses == [201, 409] or statuses == [409, 204]
+  })
+}
+
+test "a hand corrects or removes their own run, until some of it is sold" {
+  with_farm(() => {
+    (hal, ida) = (add_person("hal", "hand").client, add_person("ida", "hand").client)
+    trip = Trip { pond_id: add_pond("North"), day: "2027-02-20" }
+    (run, other) = (trip.log(hal), Trip { ..trip, day: "2027-02-22" }.log(hal))
+
+    corrected = hal.patch("/runs/{run}", `{"sacks":6,"water_f":null}`)
+    expect corrected.int_at("sacks") == 6 and corrected.int_at("traps") == 400
+    expect corrected.json_at("water_f") == "null"
+    expect hal.patch("/runs/{run}", `{"traps":0}`).status() == 400
+    expect hal.patch("/runs/{run}", `{"bait":"chad"}`).text_at("code") == "no_price"
+    expect hal.patch("/runs/{run}", `{"day":"2027-02-22"}`).status() == 409
+    expect ida.patch("/runs/{run}", `{"sacks":1}`).status() == 403
+    expect ida.delete("/runs/{other}").status() == 403
+    expect hal.delete("/runs/{other}").status() == 204
+    expect hal.delete("/runs/{other}").status() == 404
+
+    expect sell([(run, 1)], 35).status() == 201
+    expect hal.patch("/runs/{run}", `{"traps":300}`).status() == 403
+    expect farmer().patch("/runs/{run}", `{"traps":300}`).int_at("sacks_sold") == 1
+  })
+}
+
+test "a correction can't undo what has been sold" {
+  with_farm(() => {
+    run = Trip { pond_id: add_pond("North"), day: "2027-02-20", sacks: 6 }.log()
+    expect sell([(run, 4)], 140, day: "2027-02-21").status() == 201
+    expect farmer().get("/runs?unsold=true").int_at("items.0.sacks_sold") == 4
+
+    expect farmer().patch("/runs/{run}", `{"sacks":3}`).status() == 409
+    expect farmer().patch("/runs/{run}", `{"day":"2027-02-22"}`).status() == 409
+    expect farmer().delete("/runs/{run}").text_at("code") == "already_sold"
+    expect farmer().patch("/runs/{run}", `{"sacks":4,"day":"2027-02-21"}`).status() == 200
+    expect farmer().get("/runs?unsold=true").int_at("items.size") == 0
+  })
+}
+
+test "when a run's sacks are lowered as they're sold, one of the two is refused" {
+  with_farm(() => {
+    run = Trip { pond_id: add_pond("North"), day: "2027-02-20", sacks: 6 }.log()
+    statuses = tasks.map_index(2, i => {
+      reply = if i == 0 {
+        sell([(run, 6)], 210)
+      } else {
+        farmer().patch("/runs/{run}", `{"sacks":5}`)
+      }
+
+      reply.status()
+    })
+
+    expect statuses == [201, 409] or statuses == [409, 200]
   })
 }
