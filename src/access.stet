@@ -11,6 +11,7 @@ import server/http { SignedIn }
 import server/row_ids
 import server/tables
 import server/verbs { NoDatabase }
+import ./outcomes { Facts }
 
 // ## Callers
 
@@ -74,6 +75,16 @@ pub Crew is verbs.Caller<Text> {
 pub fn Crew.id(self) -> Int { @person.id }
 
 pub fn Crew.member(self) -> Member { Member { person: @person } }
+
+// Reads reports, which have money in them.
+pub check Reader { person: Person }
+
+pub Reader is verbs.Caller<Text> {
+  checks = refused_roles([:landowner, :office, :farmer])
+  fn admit(take by: SignedIn<Text>, _given: (), edit _tx: NoDatabase) -> Reader {
+    Reader { person: admit_roles(by, [:landowner, :office, :farmer]) }
+  }
+}
 
 // The first migration adds this account, which is a farmer's.
 const admin_id: Str = "1"
@@ -207,5 +218,27 @@ pub data SoldSacks is Row { run_id: Int, sacks: Int }
 pub fn sold_sacks(member: Member) -> sql.Rows<SoldSacks> {
   """
     select run_id, share.sacks from {Shares.rows()} join {member.person.runs()} on run.id = run_id
+    """
+}
+
+// ## Reports
+
+// The reader's runs, each with its own prices and shares and nothing else of those tables.
+pub fn run_facts(reader: Reader) -> sql.Rows<Facts> {
+  (runs, prices) = (reader.person.runs(), Prices.rows())
+  """
+    select run.*, sold.*,
+      (select max(earlier.day) from {Runs.rows()} earlier
+        where earlier.pond_id = run.pond_id and earlier.day < run.day) as previous_day,
+      (select price from {prices} where item = run.bait and from_day <= run.day
+        order by from_day desc limit 1) as bait_price,
+      (select price from {prices} where item = 'fuel' and from_day <= run.day
+        order by from_day desc limit 1) as fuel_price,
+      (select price from {prices} where item = 'labor' and from_day <= run.day
+        order by from_day desc limit 1) as labor_price
+    from {runs}, lateral (
+      select coalesce(sum(share.sacks), 0) as sacks_sold,
+        coalesce(sum(share.pounds), 0) as pounds, coalesce(sum(share.revenue), 0) as revenue
+      from {Shares.rows()} where share.run_id = run.id) sold
     """
 }

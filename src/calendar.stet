@@ -18,3 +18,8 @@ pub fn check_has_come(day: Day) {
     fail error.with_field(error.bad_request("hasn't come yet"), "day")
   }
 }
+
+// A season begins on September 1, and is named for the year in which it ends.
+pub fn season_of(day: Date) -> Int {
+  if day.month >= 9 { day.year + 1 } else { day.year }
+}

@@ -15,6 +15,7 @@ import ./ponds
 import ./prices
 import ./runs
 import ./loads
+import ./reports
 
 fn add_routes(edit router: http.Router<Text>) {
   accounts.add_routes(edit router)
@@ -22,6 +23,7 @@ fn add_routes(edit router: http.Router<Text>) {
   prices.add_routes(edit router)
   runs.add_routes(edit router)
   loads.add_routes(edit router)
+  reports.add_routes(edit router)
   router.health("/healthz", () => true)
 }
 

@@ -1,0 +1,91 @@
+// What one run cost and earned.
+import json { Json }
+import sql { Row }
+import time { Date }
+import ./amounts { Fahrenheit, Pounds, Quantity, Sacks, Traps, UnitPrice, Usd, cost_of }
+import ./calendar
+
+// All that's recorded about a run, with the prices that held on its day.
+pub data Facts is Row {
+  id: Int,
+  pond_id: Int,
+  day: Date,
+  previous_day: Date?,  // when its pond was last run before that
+  bait: Text,
+  water_f: Fahrenheit?,
+  traps: Traps,
+  sacks: Sacks,
+  bait_pounds: Quantity,
+  bait_price: UnitPrice,
+  fuel_gallons: Quantity,
+  fuel_price: UnitPrice,
+  labor_hours: Quantity,
+  labor_price: UnitPrice,
+  sacks_sold: Sacks,
+  pounds: Pounds,
+  revenue: Usd,
+}
+
+// A season is at most 366 days long.
+pub type DaysInWater = Int where 1 <= it <= 365
+
+pub data Outcome {
+  run_id: Int,
+  pond_id: Int,
+  day: Date,
+  bait: Text,
+  water_f: Fahrenheit?,
+  days_in_water: DaysInWater?,
+  traps: Traps,
+  sacks: Sacks,
+  unsold_sacks: Sacks,
+  pounds: Pounds,
+  revenue: Usd,
+  bait_cost: Usd,
+  fuel_cost: Usd,
+  labor_cost: Usd,
+  margin: Usd,
+}
+
+pub Outcome is Json { writes_null = true }
+
+pub fn outcome_of(run: Facts) -> Outcome {
+  claim result.bait_cost == cost_of(run.bait_pounds, run.bait_price)
+  claim result.fuel_cost == cost_of(run.fuel_gallons, run.fuel_price)
+  claim result.labor_cost == cost_of(run.labor_hours, run.labor_price)
+  claim result.margin == run.revenue - result.bait_cost - result.fuel_cost - result.labor_cost
+
+  // A run never seems to have earned more than it sold for.
+  claim result.revenue == run.revenue and result.margin <= run.revenue
+
+  bait_cost = cost_of(run.bait_pounds, run.bait_price)
+  fuel_cost = cost_of(run.fuel_gallons, run.fuel_price)
+  labor_cost = cost_of(run.labor_hours, run.labor_price)
+  Outcome {
+    run_id: run.id,
+    pond_id: run.pond_id,
+    day: run.day,
+    bait: run.bait,
+    water_f: run.water_f,
+    days_in_water: days_in_water(run.previous_day, run.day),
+    traps: run.traps,
+    sacks: run.sacks,
+    unsold_sacks: run.sacks - run.sacks_sold,
+    pounds: run.pounds,
+    revenue: run.revenue,
+    bait_cost,
+    fuel_cost,
+    labor_cost,
+    margin: run.revenue - bait_cost - fuel_cost - labor_cost,
+  }
+}
+
+// Traps come out between seasons, so it isn't known for a pond's first run of each.
+fn days_in_water(previous_day: Date?, day: Date) -> DaysInWater? {
+  previous = try previous_day
+  if calendar.season_of(previous) != calendar.season_of(day) { return none }
+  time.days_between(previous, day)
+}
+
+// Until all of its sacks are sold, a run's pounds and revenue are only part of what it caught.
+pub fn Outcome.is_settled(self) -> Bool { @unsold_sacks == 0 }

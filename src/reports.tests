@@ -1,0 +1,52 @@
+import keys
+import server/scenarios
+import ./farm { Trip, add_person, add_pond, farmer, sell, with_farm }
+
+with scenarios
+with Keys, KeyChecks = farm.test_keys()
+
+test "a run's margin is its share of each load, less what it cost on its day" {
+  with_farm(() => {
+    run = Trip { pond_id: add_pond("North"), day: "2027-02-20", sacks: 6 }.log()
+    other = Trip { pond_id: add_pond("South"), day: "2027-02-19" }.log()
+    farm.set_price("shad", "2027-02-20", 0.60)
+    farm.set_price("labor", "2027-02-21", 99)
+    _ = (sell([(run, 3), (other, 4)], 245), sell([(run, 2)], 60, price: 3))
+
+    report = farmer().get("/reports/runs")
+    expect report.json_at("items.0")
+      == `{"run_id":1,"pond_id":1,"day":"2027-02-20","bait":"shad","water_f":62,`
+        + `"days_in_water":null,"traps":400,"sacks":6,"unsold_sacks":1,"pounds":165.00,`
+        + `"revenue":390.00,"bait_cost":60.00,"fuel_cost":18.00,"labor_cost":32.00,"margin":280.00}`
+    expect report.json_at("items.1.margin") == "180.00"
+  })
+}
+
+test "days in the water count from the pond's last run of the season, in any order of logging" {
+  with_farm(() => {
+    (north, south) = (add_pond("North"), add_pond("South"))
+    for day in ["2027-01-02", "2026-08-31", "2026-12-30", "2026-09-01"] {
+      _ = Trip { pond_id: north, day }.log()
+    }
+
+    _ = Trip { pond_id: south, day: "2027-01-01" }.log()
+    report = farmer().get("/reports/runs?pond_id={north}")
+    expect [0, 1, 2, 3].map(i => report.json_at("items.{i}.days_in_water"))
+      == ["3", "120", "null", "null"]
+  })
+}
+
+test "a landowner sees only their own part of a mixed load, and a hand sees no money" {
+  with_farm(() => {
+    ann = add_person("ann", "landowner")
+    hers = Trip { pond_id: add_pond("North", ann.id), day: "2027-02-20", sacks: 6 }.log()
+    home = add_pond("Home")
+    _ = sell([(hers, 6), (Trip { pond_id: home, day: "2027-02-20" }.log(), 4)], 350)
+
+    report = ann.client.get("/reports/runs")
+    expect report.int_at("items.size") == 1 and report.json_at("items.0.revenue") == "420.00"
+    expect ann.client.get("/reports/runs?pond_id={home}").int_at("items.size") == 0
+    expect ann.client.get("/loads/1").status() == 403
+    expect add_person("hal", "hand").client.get("/reports/runs").status() == 403
+  })
+}
