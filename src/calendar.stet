@@ -23,3 +23,5 @@ pub fn check_has_come(day: Day) {
 pub fn season_of(day: Date) -> Int {
   if day.month >= 9 { day.year + 1 } else { day.year }
 }
+
+pub fn season_start(season: Int) -> Date { Date { year: season - 1, month: 9, day: 1 } }

@@ -1,20 +1,63 @@
 // The reports. Each is worked out from the runs as they now are, so a correction shows at once, and
 // each covers only the ponds that its caller may see.
+import error
+import json { Json }
 import sql
-import server/db { Page }
+import time { Date }
+import server/db { Page, Tx }
 import server/http
 import server/owned
 import server/verbs { Verbs }
 import ./access { Reader }
+import ./calendar { Day }
+import ./groups { Dimension, Group }
 import ./outcomes { Facts, Outcome }
 
-pub fn add_routes(edit router: http.Router<Text>) { router.read("GET /reports/runs", report_runs) }
+pub fn add_routes(edit router: http.Router<Text>) {
+  router.read("GET /reports/runs", report_runs)
+  router.read("GET /reports/groups", report_groups)
+}
 
 data OnePond is http.Query { pond_id: Int? = none }
 
 fn report_runs(reader: Reader, query: OnePond, paging: owned.Wanted<100>) -> Page<Outcome> {
   page = db.page<Facts>(facts(reader, query.pond_id), "day desc, id desc", paging.page())
   Page { items: page.items.map(outcomes.outcome_of), next: page.next }
+}
+
+// A report covers a season, from its start through the day `as_of`, which is today by default.
+data Period is http.Query { as_of: Day? = none }
+
+fn Period.last_day(self) -> Day { @as_of else calendar.today() }
+
+data Grouping is http.Query { by: List<Dimension> = [] }
+data GroupReport is Json { season: Int, as_of: Date, groups: List<Group> }
+
+fn report_groups(
+  reader: Reader,
+  period: Period,
+  query: OnePond,
+  grouping: Grouping,
+) -> GroupReport {
+  as_of = period.last_day()
+  season = calendar.season_of(as_of)
+  runs = db.snapshot(tx => {
+    read_runs(edit tx, facts(reader, query.pond_id), calendar.season_start(season), as_of)
+  })
+
+  found = groups.group(
+    runs,
+    if grouping.by.is_empty() { Dimension.all } else { grouping.by },
+  ) catch _ {
+    fail error.new(422, "Group by fewer things, or ask for one pond.", code: "too_many_groups")
+  }
+
+  GroupReport { season, as_of, groups: found }
+}
+
+fn read_runs(edit tx: Tx, rows: sql.Rows<Facts>, from: Date, to: Date) -> List<Outcome> {
+  tx.all<Facts>("select * from {rows} facts where day between {from} and {to}")
+    .map(outcomes.outcome_of)
 }
 
 fn facts(reader: Reader, pond_id: Int?) -> sql.Rows<Facts> {

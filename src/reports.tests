@@ -50,3 +50,39 @@ test "a landowner sees only their own part of a mixed load, and a hand sees no m
     expect add_person("hal", "hand").client.get("/reports/runs").status() == 403
   })
 }
+
+test "runs are grouped by pond, bait, water temperature and days in the water" {
+  with_farm(() => {
+    (north, south) = (add_pond("North"), add_pond("South"))
+    for trip in [
+      Trip { pond_id: north, day: "2026-06-01" },  // last season
+      Trip { pond_id: north, day: "2027-02-20", water_f: 59 },
+      Trip { pond_id: north, day: "2027-02-22", water_f: 60, traps: 100, sacks: 3 },
+      Trip { pond_id: north, day: "2027-02-24", water_f: 64, traps: 300, sacks: 1 },
+      Trip { pond_id: south, day: "2027-02-24", water_f: none, bait: "pellets" },
+    ] {
+      _ = trip.log()
+    }
+
+    all = farmer().get("/reports/groups")
+    expect all.int_at("season") == 2027 and all.int_at("groups.size") == 3
+    expect all.json_at("groups.1").starts_with(
+      `{"pond_id":1,"bait":"shad","water_f":{"from":60,"to":64},"days_in_water":2,"totals":{"runs":2,`
+    )
+    expect all.json_at("groups.1.rates.sacks_per_trap") == "0.0100"
+    expect all.json_at("groups.2")
+      .starts_with(`{"pond_id":2,"bait":"pellets","water_f":null,"days_in_water":null,`)
+
+    by_bait = farmer().get("/reports/groups?by=bait")
+    expect by_bait.json_at("groups.1").starts_with(`{"bait":"shad","totals":{"runs":3,`)
+    expect farmer().get("/reports/groups?by=days&by=pond&pond_id={north}").int_at("groups.size")
+      == 2
+
+    // A report runs from the start of its season through its day.
+    expect farmer().get("/reports/groups?by=pond&as_of=2027-02-22").int_at("groups.0.totals.runs")
+      == 2
+    expect farmer().get("/reports/groups?by=pond&as_of=2026-08-31").int_at("groups.0.totals.runs")
+      == 1
+    expect farmer().get("/reports/groups?by=moon").status() == 400
+  })
+}
