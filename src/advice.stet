@@ -1,0 +1,146 @@
+// Whether a pond is worth running again, and how many days to leave its traps in between.
+part advice_proofs
+
+import json { Json }
+import time { Date }
+import ./amounts { Usd }
+import ./outcomes { DaysInWater, Outcome }
+
+pub const recent_days = 30
+const enough_runs = 3
+
+pub fn is_recent(run: Outcome, as_of: Date) -> Bool {
+  0 <= time.days_between(run.day, as_of) < recent_days
+}
+
+// How a pond's recent, settled runs did when its traps had been in for this many days.
+pub data Interval { days: DaysInWater, runs: Int, traps: Int, margin: Usd }
+
+pub type Verdict = worth_running | too_few_runs | not_paying
+pub Verdict is Json
+
+pub data Advice { verdict: Verdict, best_days: DaysInWater?, intervals: List<Interval> }
+
+// The rule, in its own words and numbers: advice rests on runs of the last 30 days that are all
+// sold.
+spec fn evidence(runs: [Outcome], as_of: Date) -> [Outcome] {
+  runs.filter(run => {
+    run.unsold_sacks == 0 and as_of.day_number() - 30 < run.day.day_number() <= as_of.day_number()
+  })
+}
+
+spec fn at_interval(runs: [Outcome], days: Int) -> [Outcome] {
+  runs.filter(run => run.days_in_water == some(days))
+}
+
+spec fn margin_of(runs: [Outcome]) -> Int { runs.sum(run => run.margin.units) }
+spec fn traps_of(runs: [Outcome]) -> Int { runs.sum(run => run.traps) }
+spec fn shows_profit(runs: [Outcome]) -> Bool { runs.size >= 3 and margin_of(runs) >= 0 }
+
+// Whether `days` earned no more for each trap and day than `best` did.
+spec fn pays_no_more(runs: [Outcome], days: Int, best: Int) -> Bool {
+  (these, those) = (at_interval(runs, days), at_interval(runs, best))
+  margin_of(these) * (traps_of(those) * best) <= margin_of(those) * (traps_of(these) * days)
+}
+
+// `runs` are one pond's, in any order.
+pub fn advise(runs: [Outcome], as_of: Date) -> Advice {
+  spec known = evidence(runs, as_of)
+
+  // Nobody is sent out at an interval that too few runs support, or that lost money.
+  claim if result.best_days is some(best) { shows_profit(at_interval(known, best)) }
+
+  // If any interval qualifies, then one is recommended, and none that qualifies pays better.
+  claim every days in 1..366 {
+    if shows_profit(at_interval(known, days)) {
+      result.best_days is some(best) and pays_no_more(known, days, best)
+    }
+  }
+
+  claim (result.verdict == :worth_running) == (result.best_days is not none or shows_profit(known))
+
+  // A pond is never written off unless enough runs show that it lost money.
+  claim if result.verdict == :not_paying { known.size >= 3 and margin_of(known) < 0 }
+  claim if result.verdict == :too_few_runs { known.size < 3 }
+
+  recent = runs.filter(run => run.is_settled() and is_recent(run, as_of))
+  prove recent == known
+  best_days = best_interval(recent)
+
+  // A pond that loses money when it's run every day may still pay at a longer interval.
+  verdict: Verdict = if best_days is not none {
+    :worth_running
+  } else if recent.size < enough_runs {
+    :too_few_runs
+  } else if recent.sum(run => run.margin.units) >= 0 {
+    :worth_running
+  } else {
+    :not_paying
+  }
+
+  tried = Set.of(recent.filter_map(run => run.days_in_water)).keys().sorted()
+  Advice { verdict, best_days, intervals: tried.map(days => interval_of(recent, days)) }
+}
+
+// Of two that pay the same, the longer wins, since it takes fewer trips.
+fn best_interval(recent: [Outcome]) -> DaysInWater? {
+  claim if result is some(best) { shows_profit(at_interval(recent, best)) }
+  claim every days in 1..366 {
+    if shows_profit(at_interval(recent, days)) {
+      result is some(best) and pays_no_more(recent, days, best)
+    }
+  }
+
+  var best: Interval? = none
+  for days in 1..366 {
+    invariant if best is some(leader) {
+      describes(leader, recent) and shows_profit(at_interval(recent, leader.days))
+    }
+
+    invariant every earlier in 1..days {
+      if shows_profit(at_interval(recent, earlier)) {
+        best is some(leader) and pays_no_more(recent, earlier, leader.days)
+      }
+    }
+
+    interval = interval_of(recent, days)
+    if interval.runs < enough_runs or interval.margin < 0 { continue }
+    if best is some(leader) and leader.pays_more_than(interval) { continue }
+    prove every earlier in 1..days {
+      if shows_profit(at_interval(recent, earlier)) { pays_no_more(recent, earlier, days) }
+    } by {
+      if best is some(leader) { pay_is_transitive(recent, earlier, leader.days, days) }
+    }
+
+    best = interval
+  }
+
+  best?.days
+}
+
+spec fn describes(interval: Interval, recent: [Outcome]) -> Bool {
+  runs = at_interval(recent, interval.days)
+  interval.runs == runs.size
+    and interval.traps == traps_of(runs)
+    and interval.margin.units == margin_of(runs)
+}
+
+fn interval_of(recent: [Outcome], days: DaysInWater) -> Interval {
+  claim result.days == days and describes(result, recent)
+
+  runs = recent.filter(run => run.days_in_water == some(days))
+  Interval {
+    days,
+    runs: runs.size,
+    traps: runs.sum(run => run.traps),
+    margin: Usd.units(runs.sum(run => run.margin.units)),
+  }
+}
+
+pub fn Interval.trap_days(self) -> Int { @traps * @days }
+
+// A long wait earns more on each trip, but leaves room for fewer. So this compares the margins for
+// each trap and day, exactly.
+fn Interval.pays_more_than(self, other: Interval) -> Bool {
+  i128(@margin.units) * other.trap_days() > i128(other.margin.units) * @trap_days()
+}

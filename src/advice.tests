@@ -1,0 +1,48 @@
+import ./samples { date, run }
+
+fn advice_on(runs: [Outcome]) -> Advice { advise(runs, date("2027-03-01")) }
+
+fn three(margin: Usd, days: DaysInWater?, traps: amounts.Traps = 100) -> List<Outcome> {
+  List.filled(3, run(margin, days, traps))
+}
+
+test "the best interval pays the most for each trap and day, and not for each trip" {
+  expect advice_on(three(50, 1) + three(120, 2) + three(200, 4)).best_days == 2
+  expect advice_on(three(300, 2, traps: 400) + three(150, 3)).best_days == 3
+}
+
+test "of two intervals that pay the same, the longer is recommended" {
+  expect advice_on(three(150, 3) + three(100, 2)).best_days == 3
+  expect advice_on(three(100.01, 2) + three(150, 3)).best_days == 2
+}
+
+test "two lucky runs don't make a recommendation" {
+  lucky = three(900, 1)[1..]
+  expect advice_on(lucky + three(10, 3)).best_days == 3
+  expect advice_on(lucky).best_days is none and advice_on(lucky).verdict == :too_few_runs
+  expect advice_on([]) == Advice { verdict: :too_few_runs, best_days: none, intervals: [] }
+}
+
+test "the runs have to cover their costs, taken together" {
+  expect advice_on([run(margin: -50), run(margin: -50), run(margin: 100)]).best_days == 2
+  short = advice_on([run(margin: -50), run(margin: -50), run(margin: 99.99)])
+  expect short.best_days is none and short.verdict == :not_paying
+}
+
+test "only settled runs of the last 30 days count" {
+  two = [run(margin: 50), run(margin: 50)]
+  expect advice_on(two + [run(day: "2027-01-31")]).best_days == 2
+  expect advice_on(two + [run(day: "2027-01-30")]).best_days is none
+  expect advice_on(two + [run(day: "2027-03-02")]).best_days is none
+  expect advice_on(two + [run(unsold_sacks: 1)]).best_days is none
+}
+
+test "a pond can pay with no interval to recommend, or pay at just one interval" {
+  scattered = advice_on([run(50, none), run(50, 3), run(50, 2)])
+  expect scattered.verdict == :worth_running and scattered.best_days is none
+  expect scattered.intervals.map(interval => interval.days) == [2, 3]
+  expect advice_on(three(50, none)).best_days is none
+
+  rushed = advice_on(three(-90, 1) + three(20, 4))
+  expect rushed.verdict == :worth_running and rushed.best_days == 4
+}
