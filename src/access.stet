@@ -86,6 +86,8 @@ pub Reader is verbs.Caller<Text> {
   }
 }
 
+pub fn Reader.member(self) -> Member { Member { person: @person } }
+
 // The first migration adds this account, which is a farmer's.
 const admin_id: Str = "1"
 

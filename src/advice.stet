@@ -16,6 +16,7 @@ pub fn is_recent(run: Outcome, as_of: Date) -> Bool {
 // How a pond's recent, settled runs did when its traps had been in for this many days.
 pub data Interval { days: DaysInWater, runs: Int, traps: Int, margin: Usd }
 
+// In the order in which ponds are listed.
 pub type Verdict = worth_running | too_few_runs | not_paying
 pub Verdict is Json
 

@@ -12,10 +12,12 @@ import ./access { Reader }
 import ./calendar { Day }
 import ./groups { Dimension, Group }
 import ./outcomes { Facts, Outcome }
+import ./ranking { Standing }
 
 pub fn add_routes(edit router: http.Router<Text>) {
   router.read("GET /reports/runs", report_runs)
   router.read("GET /reports/groups", report_groups)
+  router.read("GET /reports/ponds", report_ponds)
 }
 
 data OnePond is http.Query { pond_id: Int? = none }
@@ -53,6 +55,31 @@ fn report_groups(
   }
 
   GroupReport { season, as_of, groups: found }
+}
+
+data PondReport is Json { season: Int, as_of: Date, ponds: List<Standing> }
+
+fn report_ponds(reader: Reader, period: Period) -> PondReport {
+  as_of = period.last_day()
+  ponds = read_ponds(reader, ranking.first_day(as_of), as_of)
+  standings = ponds.map(pond => ranking.standing(pond.id, pond.name, pond.runs, as_of))
+  PondReport { season: calendar.season_of(as_of), as_of, ponds: ranking.rank(standings) }
+}
+
+data PondRuns { id: Int, name: Text, runs: List<Outcome> }
+data PondName is sql.Row { id: Int, name: Text }
+
+// Each of the reader's ponds, even if it has no runs on those days.
+fn read_ponds(reader: Reader, from: Date, to: Date) -> List<PondRuns> {
+  db.snapshot(tx => {
+    ponds =
+      tx.all<PondName>("select id, name from {access.visible_ponds(reader.member())} order by id")
+    ponds.map(pond => PondRuns {
+      id: pond.id,
+      name: pond.name,
+      runs: read_runs(edit tx, facts(reader, pond.id), from, to),
+    })
+  })
 }
 
 fn read_runs(edit tx: Tx, rows: sql.Rows<Facts>, from: Date, to: Date) -> List<Outcome> {

@@ -1,6 +1,7 @@
 import keys
 import server/scenarios
 import ./farm { Trip, add_person, add_pond, farmer, sell, with_farm }
+import ./amounts
 
 with scenarios
 with Keys, KeyChecks = farm.test_keys()
@@ -84,5 +85,55 @@ test "runs are grouped by pond, bait, water temperature and days in the water" {
     expect farmer().get("/reports/groups?by=pond&as_of=2026-08-31").int_at("groups.0.totals.runs")
       == 1
     expect farmer().get("/reports/groups?by=moon").status() == 400
+  })
+}
+
+// Logs a run that costs $100, and sells its catch at $2 a pound on the same day.
+fn run_and_sell(pond_id: Int, day: Str, pounds: amounts.Quantity) {
+  expect sell([(Trip { pond_id, day }.log(), 4)], pounds, day: day).status() == 201
+}
+
+test "the farmer sees which ponds are worth running, and how often" {
+  with_farm(() => {
+    ann = add_person("ann", "landowner")
+    (poor, idle, fair, good) =
+      (add_pond("Poor"), add_pond("Idle"), add_pond("Fair", ann.id), add_pond("Good"))
+    run_and_sell(poor, "2026-12-20", 900)  // too long ago to help it
+    for day in [10, 12, 14, 16] {
+      run_and_sell(poor, "2027-02-{day}", 45)
+      run_and_sell(good, "2027-02-{day}", 150)
+    }
+
+    for day in [20, 24, 28] { run_and_sell(good, "2027-02-{day}", 200) }
+    for day in [10, 11, 13] { run_and_sell(fair, "2027-02-{day}", 60) }
+
+    report = farmer().get("/reports/ponds")
+    expect [0, 1, 2, 3].map(i => report.int_at("ponds.{i}.pond_id")) == [good, fair, idle, poor]
+    expect [0, 1, 2, 3].map(i => report.text_at("ponds.{i}.verdict"))
+      == ["worth_running", "worth_running", "too_few_runs", "not_paying"]
+    expect [0, 1, 2, 3].map(i => report.json_at("ponds.{i}.best_interval_days"))
+      == ["2", "null", "null", "null"]
+    expect report.json_at("ponds.0.intervals")
+      == `[{"days":2,"runs":3,"margin":600.00,"margin_per_trap_day":0.2500},`
+        + `{"days":4,"runs":3,"margin":900.00,"margin_per_trap_day":0.1875}]`
+    expect report.json_at("ponds.3.recent.totals.margin") == "-40.00"
+    expect report.json_at("ponds.3.season.totals.margin") == "1660.00"
+
+    hers = ann.client.get("/reports/ponds")
+    expect hers.int_at("ponds.size") == 1 and hers.json_at("ponds.0") == report.json_at("ponds.1")
+
+    // The first of the three runs at two days is on February 12.
+    expect farmer().get("/reports/ponds?as_of=2027-03-13").int_at("ponds.0.best_interval_days") == 2
+    expect farmer().get("/reports/ponds?as_of=2027-03-14").int_at("ponds.0.best_interval_days") == 4
+  })
+}
+
+test "early in a season, the last one's runs are recent but aren't in its totals" {
+  with_farm(() => {
+    pond = add_pond("Late")
+    for day in ["2026-08-03", "2026-08-04", "2026-09-02"] { run_and_sell(pond, day, 60) }
+    report = farmer().get("/reports/ponds?as_of=2026-09-02")
+    expect report.int_at("ponds.0.recent.totals.runs") == 2
+    expect report.int_at("ponds.0.season.totals.runs") == 1
   })
 }
