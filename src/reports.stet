@@ -1,6 +1,7 @@
 // The reports. Each is worked out from the runs as they now are, so a correction shows at once, and
 // each covers only the ponds that its caller may see.
 import error
+import format
 import json { Json }
 import sql
 import time { Date }
@@ -13,11 +14,13 @@ import ./calendar { Day }
 import ./groups { Dimension, Group }
 import ./outcomes { Facts, Outcome }
 import ./ranking { Standing }
+import ./seasons { Comparison }
 
 pub fn add_routes(edit router: http.Router<Text>) {
   router.read("GET /reports/runs", report_runs)
   router.read("GET /reports/groups", report_groups)
   router.read("GET /reports/ponds", report_ponds)
+  router.read("GET /reports/season", report_season)
 }
 
 data OnePond is http.Query { pond_id: Int? = none }
@@ -64,6 +67,24 @@ fn report_ponds(reader: Reader, period: Period) -> PondReport {
   ponds = read_ponds(reader, ranking.first_day(as_of), as_of)
   standings = ponds.map(pond => ranking.standing(pond.id, pond.name, pond.runs, as_of))
   PondReport { season: calendar.season_of(as_of), as_of, ponds: ranking.rank(standings) }
+}
+
+data PondSeason is Json { pond_id: Int, name: Text, comparison: format.Flat<Comparison> }
+data SeasonReport is Json { season: Int, as_of: Date, total: Comparison, ponds: List<PondSeason> }
+
+fn report_season(reader: Reader, period: Period) -> SeasonReport {
+  as_of = period.last_day()
+  ponds = read_ponds(reader, seasons.first_day(as_of), as_of)
+  SeasonReport {
+    season: calendar.season_of(as_of),
+    as_of,
+    total: seasons.compare(ponds.flat_map(pond => pond.runs), as_of),
+    ponds: ponds.map(pond => PondSeason {
+      pond_id: pond.id,
+      name: pond.name,
+      comparison: format.Flat(seasons.compare(pond.runs, as_of)),
+    }),
+  }
 }
 
 data PondRuns { id: Int, name: Text, runs: List<Outcome> }

@@ -137,3 +137,34 @@ test "early in a season, the last one's runs are recent but aren't in its totals
     expect report.int_at("ponds.0.season.totals.runs") == 1
   })
 }
+
+test "season totals are set against last year's, and a landowner's total is only of their ponds" {
+  with_farm(() => {
+    ann = add_person("ann", "landowner")
+    (hers, home) = (add_pond("North", ann.id), add_pond("Home"))
+    run_and_sell(hers, "2025-08-31", 999)  // two seasons ago
+    run_and_sell(hers, "2026-02-15", 100)
+    run_and_sell(hers, "2026-05-01", 300)
+    run_and_sell(hers, "2027-02-15", 160)
+    run_and_sell(home, "2027-02-15", 70)
+
+    report = farmer().get("/reports/season")
+    expect report.json_at("total.this_season.totals.pounds") == "230.00"
+    expect report.json_at("total.last_season_to_date.totals.pounds") == "100.00"
+    expect report.json_at("total.last_season_whole.totals.pounds") == "400.00"
+    expect report.json_at("total.change.margin") == "160.00"
+    expect report.json_at("ponds.1.last_season_whole.rates.pounds_per_trap") == "null"
+
+    own = ann.client.get("/reports/season")
+    expect own.int_at("ponds.size") == 1 and own.json_at("ponds.0") == report.json_at("ponds.0")
+    expect own.json_at("total.change.margin") == "120.00"
+
+    for as_of in ["2000-01-01", "2999-12-31"] {
+      for name in ["season", "ponds", "groups"] {
+        expect farmer().get("/reports/{name}?as_of={as_of}").status() == 200
+      }
+    }
+
+    expect farmer().get("/reports/season?as_of=0000-01-01").status() == 400
+  })
+}
