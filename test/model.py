@@ -1,0 +1,202 @@
+#!/usr/bin/env python3
+"""Works two random seasons through the built server, and checks its reports against a plain model
+that's written from SPEC.md and NOTES.md. This covers the SQL that feeds the proved functions."""
+import math
+import random
+import sys
+from collections import defaultdict
+from datetime import date, timedelta
+from decimal import Decimal
+from fractions import Fraction
+
+sys.dont_write_bytecode = True
+from farm import call, get, server
+
+rng = random.Random(2027)
+prices, runs, loads = {}, {}, {}
+
+
+def amount(low, high, places=2):
+    return Decimal(rng.randint(int(low * 10**places), int(high * 10**places))).scaleb(-places)
+
+
+def rounded(value, places):
+    units = math.floor(abs(Fraction(value)) * 10**places + Fraction(1, 2))
+    return Decimal(units if value >= 0 else -units).scaleb(-places)
+
+
+def season(day):
+    return day.year + (day.month >= 9)
+
+
+def unsold(run_id):
+    sold = sum(part["sacks"] for load in loads.values() for part in load["runs"] if part["run_id"] == run_id)
+    return runs[run_id]["sacks"] - sold
+
+
+def set_prices(day):
+    for item, low, high in [("shad", 0.3, 0.7), ("pellets", 0.2, 0.4), ("fuel", 2.5, 4), ("labor", 12, 20)]:
+        prices[item, day] = amount(low, high, 3)
+        call("PUT", f"/prices/{item}/{day}", {"price": prices[item, day]})
+
+
+def log_runs(ponds, first_day):
+    trips = []
+    for pond_id in ponds:
+        day = first_day
+        while day < first_day + timedelta(70):
+            trips.append((pond_id, day))
+            day += timedelta(rng.choice([1, 2, 2, 3, 4]))
+    rng.shuffle(trips)
+    for pond_id, day in trips:
+        run = {
+            "pond_id": pond_id, "day": str(day), "traps": rng.randint(50, 600),
+            "sacks": rng.randint(0, 2 * pond_id), "bait": rng.choice(["shad", "pellets"]),
+            "bait_pounds": amount(20, 200), "fuel_gallons": amount(1, 8), "labor_hours": amount(1, 5),
+            "water_f": rng.choice([None, 54, 55, 59, 60, 71]),
+        }
+        runs[call("POST", "/runs", run)[1]["id"]] = {**run, "day": day}
+
+
+def sell_most():
+    for _ in range(400):
+        left = [run_id for run_id in runs if unsold(run_id)]
+        if len(left) < 20:
+            return
+        parts = [
+            {"run_id": run_id, "sacks": rng.choice([1, unsold(run_id), unsold(run_id)])}
+            for run_id in rng.sample(left, rng.randint(1, 7))
+        ]
+        sacks = sum(part["sacks"] for part in parts)
+        load = {
+            "day": "2026-10-31", "buyer": "Guidry", "runs": parts,
+            "grades": [
+                {"grade": grade, "pounds": amount(10 * sacks, 20 * sacks), "price": amount(0.5, 2.5, 3)}
+                for grade in rng.sample(["jumbo", "large", "medium", "peeler"], 2)
+            ],
+        }
+        loads[call("POST", "/loads", load)[1]["id"]] = load
+        if rng.random() < 0.1:
+            removed = rng.choice(list(loads))
+            call("DELETE", f"/loads/{removed}")
+            del loads[removed]
+
+
+def shares(whole, parts):
+    """Largest remainders, in hundredths, with ties to the run that was logged first."""
+    sacks = sum(part["sacks"] for part in parts)
+    exact = {part["run_id"]: Fraction(whole) * 100 * part["sacks"] / sacks for part in parts}
+    units = {run_id: math.floor(value) for run_id, value in exact.items()}
+    by_loss = sorted(exact, key=lambda run_id: (units[run_id] - exact[run_id], run_id))
+    for run_id in by_loss[: int(whole * 100) - sum(units.values())]:
+        units[run_id] += 1
+    return {run_id: Decimal(value).scaleb(-2) for run_id, value in units.items()}
+
+
+def work_out_runs():
+    for run_id, run in runs.items():
+        run.update(pounds=0, revenue=0, unsold_sacks=unsold(run_id))
+        for cost, item, used in [("bait", run["bait"], "bait_pounds"), ("fuel", "fuel", "fuel_gallons"), ("labor", "labor", "labor_hours")]:
+            since = max(day for name, day in prices if name == item and day <= run["day"])
+            run[f"{cost}_cost"] = rounded(prices[item, since] * run[used], 2)
+        gaps = [
+            (run["day"] - other["day"]).days for other in runs.values()
+            if other["pond_id"] == run["pond_id"] and other["day"] < run["day"]
+            and season(other["day"]) == season(run["day"])
+        ]
+        run["days"] = min(gaps, default=None)
+    for load in loads.values():
+        pounds = sum(line["pounds"] for line in load["grades"])
+        revenue = sum(rounded(line["pounds"] * line["price"], 2) for line in load["grades"])
+        for name, whole in [("pounds", pounds), ("revenue", revenue)]:
+            for run_id, share in shares(whole, load["runs"]).items():
+                runs[run_id][name] += share
+    for run in runs.values():
+        run["margin"] = run["revenue"] - run["bait_cost"] - run["fuel_cost"] - run["labor_cost"]
+
+
+def total(some, name):
+    return sum(run[name] for run in some)
+
+
+def trap_days(some):
+    return sum(run["traps"] * run["days"] for run in some)
+
+
+def figures(some):
+    def rate(above, below):
+        return rounded(Fraction(above) / below, 4) if below else None
+
+    settled = [run for run in some if run["unsold_sacks"] == 0]
+    timed, both = [run for run in some if run["days"]], [run for run in settled if run["days"]]
+    names = "traps sacks unsold_sacks pounds revenue bait_cost fuel_cost labor_cost margin".split()
+    return {
+        "totals": {"runs": len(some), "settled_runs": len(settled), **{name: total(some, name) for name in names}},
+        "rates": {
+            "sacks_per_trap": rate(total(some, "sacks"), total(some, "traps")),
+            "pounds_per_trap": rate(total(settled, "pounds"), total(settled, "traps")),
+            "margin_per_trap": rate(total(settled, "margin"), total(settled, "traps")),
+            "days_in_water": rate(trap_days(timed), total(timed, "traps")),
+            "pounds_per_trap_day": rate(total(both, "pounds"), trap_days(both)),
+            "margin_per_trap_day": rate(total(both, "margin"), trap_days(both)),
+        },
+    }
+
+
+def check_reports(as_of):
+    """Returns the verdicts that came up."""
+    so_far = [run for run in runs.values() if run["day"] <= as_of]
+    this = [run for run in so_far if season(run["day"]) == season(as_of)]
+    last = [run for run in so_far if season(run["day"]) == season(as_of) - 1]
+    last_to_date = [run for run in last if run["day"] <= as_of.replace(year=as_of.year - 1)]
+
+    report = get(f"/reports/season?as_of={as_of}")
+    for row in [report["total"], *report["ponds"]]:
+        for name, some in [("this_season", this), ("last_season_whole", last), ("last_season_to_date", last_to_date)]:
+            own = [run for run in some if row.get("pond_id") in (None, run["pond_id"])]
+            assert row[name] == figures(own), (as_of, name, row[name], figures(own))
+
+    groups = defaultdict(list)
+    for run in this:
+        groups[run["pond_id"], run["bait"], run["water_f"] and run["water_f"] // 5 * 5, run["days"]].append(run)
+    for group in get(f"/reports/groups?as_of={as_of}")["groups"]:
+        key = group["pond_id"], group["bait"], group["water_f"] and group["water_f"]["from"], group["days_in_water"]
+        assert {"totals": group["totals"], "rates": group["rates"]} == figures(groups.pop(key)), (as_of, key)
+    assert not groups
+
+    verdicts = set()
+    for pond in get(f"/reports/ponds?as_of={as_of}")["ponds"]:
+        recent = [run for run in so_far if run["pond_id"] == pond["pond_id"] and (as_of - run["day"]).days < 30]
+        settled = [run for run in recent if run["unsold_sacks"] == 0]
+        paying = []
+        for days in {run["days"] for run in settled} - {None}:
+            some = [run for run in settled if run["days"] == days]
+            if len(some) >= 3 and total(some, "margin") >= 0:
+                paying.append((Fraction(total(some, "margin")) / trap_days(some), days))
+        if paying or (len(settled) >= 3 and total(settled, "margin") >= 0):
+            verdict = "worth_running"
+        else:
+            verdict = "not_paying" if len(settled) >= 3 else "too_few_runs"
+        assert pond["best_interval_days"] == (max(paying)[1] if paying else None), (as_of, pond)
+        assert pond["verdict"] == verdict and pond["recent"] == figures(recent), (as_of, pond)
+        verdicts.add(verdict)
+    return verdicts
+
+
+with server():
+    ponds = [call("POST", "/ponds", {"name": f"Pond {n}"})[1]["id"] for n in range(5)]
+    set_prices(date(2025, 1, 1))
+    # These stretches cross the start of a season, where mistakes are likeliest.
+    log_runs(ponds, date(2025, 8, 1))
+    log_runs(ponds, date(2026, 8, 1))
+    sell_most()
+    for day in [date(2025, 9, 10), date(2026, 8, 20), date(2026, 9, 15)]:
+        set_prices(day)
+    for run_id in [run_id for run_id in runs if unsold(run_id) == runs[run_id]["sacks"]][::4]:
+        call("DELETE", f"/runs/{run_id}")
+        del runs[run_id]
+
+    work_out_runs()
+    days = [start + timedelta(n) for start in [date(2025, 8, 2), date(2026, 8, 2)] for n in range(0, 100, 5)]
+    seen = set().union(*map(check_reports, days))
+    assert len(seen) == 3, seen
