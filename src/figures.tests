@@ -1,5 +1,7 @@
 import ./samples { run }
 
+fn rates_of(runs: [Outcome]) -> Rates { of(runs).rates }
+
 test "a small run doesn't count as much as a large one" {
   // These caught 3 pounds and 1 pound a trap, which would average 2.
   rates = rates_of([
@@ -25,8 +27,8 @@ test "a run that isn't all sold is in the totals, but doesn't drag the rates dow
   figures = of([run(margin: 180), run(margin: -30, unsold_sacks: 3, pounds: 35)])
   expect figures.totals == Totals {
     runs: 2,
-    settled_runs: 1,
     traps: 200,
+    trap_days: 400,
     sacks: 8,
     unsold_sacks: 3,
     pounds: 175,
@@ -37,6 +39,7 @@ test "a run that isn't all sold is in the totals, but doesn't drag the rates dow
     margin: 150,
   }
 
+  expect figures.settled_runs == 1
   expect figures.rates.sacks_per_trap == 0.04 and figures.rates.pounds_per_trap == 1.4
   expect figures.rates.margin_per_trap_day == 0.9
 }

@@ -2,7 +2,7 @@
 import format
 import json { Json }
 import ./amounts { Fahrenheit }
-import ./figures { Figures }
+import ./figures { Figures, Tally }
 import ./outcomes { Outcome }
 
 pub type Dimension = pond | bait | water | days
@@ -37,15 +37,24 @@ pub data TooManyGroups {}
 
 pub data Group is Json { label: format.Flat<Label>, figures: format.Flat<Figures> }
 
-pub fn group(runs: [Outcome], dimensions: [Dimension]) -> List<Group> {
-  by_label = runs.group_by(run => label_of(run, dimensions))
-  if by_label.size > max_groups { fail TooManyGroups {} }
-  by_label
-    .map((label, members) => Group {
-      label: format.Flat(label),
-      figures: format.Flat(figures.of(members)),
-    })
-    .sorted_by(group => group.label.value.position())
+pub type Groups { dimensions: List<Dimension>, tallies: Map<Label, Tally> = Map() }
+
+pub fn Groups.new(dimensions: [Dimension]) -> Groups { Groups { dimensions } }
+
+pub fn Groups.add(edit self, runs: [Outcome]) {
+  for label, members in runs.group_by(run => label_of(run, @dimensions)) {
+    edit so_far = @tallies.get_or_insert(label, Tally {})
+    so_far = so_far.plus(figures.tally(members))
+  }
+
+  if @tallies.size > max_groups { fail TooManyGroups {} }
+}
+
+pub fn Groups.list(self) -> List<Group> {
+  @tallies.keys().sorted_by(label => label.position()).map(label => Group {
+    label: format.Flat(label),
+    figures: format.Flat(@tallies[label].figures()),
+  })
 }
 
 // What isn't known comes first.

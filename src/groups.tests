@@ -3,6 +3,14 @@ import ./samples
 expect band_of(59) == Band { from: 55, to: 59 }
 expect band_of(60) == Band { from: 60, to: 64 }
 
+// Adds the runs in two batches, as a report does for two ponds.
+fn group(runs: [Outcome], dimensions: [Dimension]) -> List<Group> {
+  var groups = Groups(dimensions)
+  groups.add(runs[..runs.size / 2])
+  groups.add(runs[runs.size / 2..])
+  groups.list()
+}
+
 type Choice = Int where 0 <= it <= 2
 data Drawn { pond: Choice, is_shad: Bool, water_f: Fahrenheit?, days: Choice, margin: i8 }
 

@@ -1,5 +1,6 @@
 // The reports. Each is worked out from the runs as they now are, so a correction shows at once, and
-// each covers only the ponds that its caller may see.
+// each covers only the ponds that its caller may see. Runs are read a pond at a time, from one
+// snapshot, so that a large farm doesn't fill a request's memory or hold up other requests.
 import error
 import format
 import json { Json }
@@ -11,22 +12,28 @@ import server/owned
 import server/verbs { Verbs }
 import ./access { Reader }
 import ./calendar { Day }
-import ./groups { Dimension, Group }
+import ./groups { Dimension, Group, Groups }
 import ./outcomes { Facts, Outcome }
 import ./ranking { Standing }
 import ./seasons { Comparison }
 
 pub fn add_routes(edit router: http.Router<Text>) {
   router.read("GET /reports/runs", report_runs)
-  router.read("GET /reports/groups", report_groups)
-  router.read("GET /reports/ponds", report_ponds)
-  router.read("GET /reports/season", report_season)
+
+  // The largest farm's two seasons take about ten seconds to read.
+  router.with(http.Options { time_limit: 2m }, slow => {
+    slow.query("GET /reports/groups", report_groups)
+    slow.query("GET /reports/ponds", report_ponds)
+    slow.query("GET /reports/season", report_season)
+  })
 }
 
 data OnePond is http.Query { pond_id: Int? = none }
 
 fn report_runs(reader: Reader, query: OnePond, paging: owned.Wanted<100>) -> Page<Outcome> {
-  page = db.page<Facts>(facts(reader, query.pond_id), "day desc, id desc", paging.page())
+  var rows = access.run_facts(reader)
+  if query.pond_id is some(id) { rows = rows.where("pond_id = {id}") }
+  page = db.page<Facts>(rows, "day desc, id desc", paging.page())
   Page { items: page.items.map(outcomes.outcome_of), next: page.next }
 }
 
@@ -35,80 +42,66 @@ data Period is http.Query { as_of: Day? = none }
 
 fn Period.last_day(self) -> Day { @as_of else calendar.today() }
 
-data Grouping is http.Query { by: List<Dimension> = [] }
+data Grouping is http.Query { by: List<Dimension> = [], pond_id: Int? = none }
 data GroupReport is Json { season: Int, as_of: Date, groups: List<Group> }
 
-fn report_groups(
-  reader: Reader,
-  period: Period,
-  query: OnePond,
-  grouping: Grouping,
-) -> GroupReport {
+fn report_groups(reader: Reader, edit tx: Tx, period: Period, query: Grouping) -> GroupReport {
   as_of = period.last_day()
   season = calendar.season_of(as_of)
-  runs = db.snapshot(tx => {
-    read_runs(edit tx, facts(reader, query.pond_id), calendar.season_start(season), as_of)
-  })
-
-  found = groups.group(
-    runs,
-    if grouping.by.is_empty() { Dimension.all } else { grouping.by },
-  ) catch _ {
-    fail error.new(422, "Group by fewer things, or ask for one pond.", code: "too_many_groups")
+  var found = Groups(if query.by.is_empty() { Dimension.all } else { query.by })
+  for pond in read_ponds(edit tx, reader) {
+    if query.pond_id is some(wanted) and pond.id != wanted { continue }
+    runs = read_runs(edit tx, reader, pond.id, calendar.season_start(season), as_of)
+    found.add(runs) catch _ {
+      fail error.new(422, "Group by fewer things, or ask for one pond.", code: "too_many_groups")
+    }
   }
 
-  GroupReport { season, as_of, groups: found }
+  GroupReport { season, as_of, groups: found.list() }
 }
 
 data PondReport is Json { season: Int, as_of: Date, ponds: List<Standing> }
 
-fn report_ponds(reader: Reader, period: Period) -> PondReport {
+fn report_ponds(reader: Reader, edit tx: Tx, period: Period) -> PondReport {
   as_of = period.last_day()
-  ponds = read_ponds(reader, ranking.first_day(as_of), as_of)
-  standings = ponds.map(pond => ranking.standing(pond.id, pond.name, pond.runs, as_of))
+  standings = read_ponds(edit tx, reader).map(pond => {
+    runs = read_runs(edit tx, reader, pond.id, ranking.first_day(as_of), as_of)
+    ranking.standing(pond.id, pond.name, runs, as_of)
+  })
+
   PondReport { season: calendar.season_of(as_of), as_of, ponds: ranking.rank(standings) }
 }
 
 data PondSeason is Json { pond_id: Int, name: Text, comparison: format.Flat<Comparison> }
 data SeasonReport is Json { season: Int, as_of: Date, total: Comparison, ponds: List<PondSeason> }
 
-fn report_season(reader: Reader, period: Period) -> SeasonReport {
+fn report_season(reader: Reader, edit tx: Tx, period: Period) -> SeasonReport {
   as_of = period.last_day()
-  ponds = read_ponds(reader, seasons.first_day(as_of), as_of)
-  SeasonReport {
-    season: calendar.season_of(as_of),
-    as_of,
-    total: seasons.compare(ponds.flat_map(pond => pond.runs), as_of),
-    ponds: ponds.map(pond => PondSeason {
+  var total = seasons.no_runs(), ponds = List<PondSeason>()
+  for pond in read_ponds(edit tx, reader) {
+    runs = read_runs(edit tx, reader, pond.id, seasons.first_day(as_of), as_of)
+    tallies = seasons.tally(runs, as_of)
+    total = total.plus(tallies)
+    ponds.push(PondSeason {
       pond_id: pond.id,
       name: pond.name,
-      comparison: format.Flat(seasons.compare(pond.runs, as_of)),
-    }),
-  }
-}
-
-data PondRuns { id: Int, name: Text, runs: List<Outcome> }
-data PondName is sql.Row { id: Int, name: Text }
-
-// Each of the reader's ponds, even if it has no runs on those days.
-fn read_ponds(reader: Reader, from: Date, to: Date) -> List<PondRuns> {
-  db.snapshot(tx => {
-    ponds =
-      tx.all<PondName>("select id, name from {access.visible_ponds(reader.member())} order by id")
-    ponds.map(pond => PondRuns {
-      id: pond.id,
-      name: pond.name,
-      runs: read_runs(edit tx, facts(reader, pond.id), from, to),
+      comparison: format.Flat(tallies.compare()),
     })
-  })
+  }
+
+  SeasonReport { season: calendar.season_of(as_of), as_of, total: total.compare(), ponds }
 }
 
-fn read_runs(edit tx: Tx, rows: sql.Rows<Facts>, from: Date, to: Date) -> List<Outcome> {
-  tx.all<Facts>("select * from {rows} facts where day between {from} and {to}")
-    .map(outcomes.outcome_of)
+data Pond is sql.Row { id: Int, name: Text }
+
+fn read_ponds(edit tx: Tx, reader: Reader) -> List<Pond> {
+  tx.all<Pond>("select id, name from {access.visible_ponds(reader.member())} order by id")
 }
 
-fn facts(reader: Reader, pond_id: Int?) -> sql.Rows<Facts> {
-  rows = access.run_facts(reader)
-  if pond_id is some(id) { rows.where("pond_id = {id}") } else { rows }
+fn read_runs(edit tx: Tx, reader: Reader, pond_id: Int, from: Date, to: Date) -> List<Outcome> {
+  runs = tx.all<Facts>("""
+    select * from {access.run_facts(reader)} facts
+    where pond_id = {pond_id} and day between {from} and {to}
+    """)
+  runs.map(outcomes.outcome_of)
 }

@@ -3,6 +3,8 @@ import ./samples { date, run }
 expect first_day(date("2027-08-31")) == date("2025-09-01")
 expect first_day(date("2027-09-01")) == date("2026-09-01")
 
+fn compare(runs: [Outcome], as_of: Date) -> Comparison { tally(runs, as_of).compare() }
+
 test "a season is set against the last one up to the same date" {
   comparison = compare(
     [

@@ -131,7 +131,8 @@ def figures(some):
     timed, both = [run for run in some if run["days"]], [run for run in settled if run["days"]]
     names = "traps sacks unsold_sacks pounds revenue bait_cost fuel_cost labor_cost margin".split()
     return {
-        "totals": {"runs": len(some), "settled_runs": len(settled), **{name: total(some, name) for name in names}},
+        "totals": {"runs": len(some), **{name: total(some, name) for name in names}},
+        "settled_runs": len(settled),
         "rates": {
             "sacks_per_trap": rate(total(some, "sacks"), total(some, "traps")),
             "pounds_per_trap": rate(total(settled, "pounds"), total(settled, "traps")),
@@ -161,7 +162,8 @@ def check_reports(as_of):
         groups[run["pond_id"], run["bait"], run["water_f"] and run["water_f"] // 5 * 5, run["days"]].append(run)
     for group in get(f"/reports/groups?as_of={as_of}")["groups"]:
         key = group["pond_id"], group["bait"], group["water_f"] and group["water_f"]["from"], group["days_in_water"]
-        assert {"totals": group["totals"], "rates": group["rates"]} == figures(groups.pop(key)), (as_of, key)
+        expected = figures(groups.pop(key))
+        assert {name: group[name] for name in expected} == expected, (as_of, key)
     assert not groups
 
     verdicts = set()

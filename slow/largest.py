@@ -1,0 +1,67 @@
+#!/usr/bin/env python3
+"""Runs the largest farm that the limits allow through the built server: 500 ponds, each run every
+day for two seasons. It takes about 90 seconds, and needs psql, the built server in PROGRAM, a free
+port in PORT and an empty database in DATABASE_URL."""
+import os
+import subprocess
+import sys
+import time
+
+sys.dont_write_bytecode = True
+sys.path.insert(0, os.path.join(os.path.dirname(__file__), "..", "test"))
+from farm import call, server
+
+# Each day's runs go into one load, except the last three days', which are unsold.
+FILL = """
+insert into pond (name) select 'Pond ' || n from generate_series(1, 500) n;
+insert into price select item, day, 1 from unnest(array['shad', 'fuel', 'labor']) item,
+  generate_series(date '2024-09-01', '2026-08-31', '7 days') day;
+insert into run (pond_id, day, traps, sacks, bait, bait_pounds, fuel_gallons, labor_hours, water_f, logged_by)
+  select id, date '2024-09-01' + n, 400, 4, 'shad', 92, 6, 2, 50 + n % 30, 1
+  from generate_series(0, 729) n, pond order by n, id;
+analyze pond, price, run, load, load_line, share;
+begin;
+insert into load (day, buyer, pounds, revenue)
+  select date '2024-09-01' + n, 'Guidry', 70000, 140000 from generate_series(0, 726) n order by n;
+insert into load_line select id, 'field_run', 70000, 2 from load;
+insert into share select load.id, run.id, 4, 140, 280 from load join run using (day);
+analyze pond, price, run, load, load_line, share;
+commit;
+"""
+
+
+def timed(method, path, body=None, expect=(200, 201, 204)):
+    start = time.monotonic()
+    reply = call(method, path, body, expect)[1]
+    print(f"{time.monotonic() - start:6.2f} s  {method} {path}", flush=True)
+    return reply
+
+
+with server() as process:
+    subprocess.run(["psql", "-q", "-v", "ON_ERROR_STOP=1", os.environ["DATABASE_URL"]], input=FILL, text=True, check=True)
+    assert timed("POST", "/ponds", {"name": "One more"}, [409])["code"] == "too_many_ponds"
+
+    unsold = timed("GET", "/runs?unsold=true&limit=100")["items"]
+    assert len(unsold) == 100
+    assert len(timed("GET", "/reports/runs?limit=100")["items"]) == 100
+    assert timed("DELETE", "/prices/fuel/2025-08-31") is None
+    assert timed("GET", "/runs?unsold=true&to=2026-08-28")["items"] == []
+
+    # The 1,500 unsold runs go into one load, which has the most of every grade at the top price.
+    grades = ["jumbo", "large", "medium", "peeler", "field_run"]
+    load = timed("POST", "/loads", {
+        "day": "2026-08-31", "buyer": "Guidry",
+        "grades": [{"grade": grade, "pounds": 100_000, "price": 1_000} for grade in grades],
+        "runs": [{"run_id": run_id, "sacks": 4} for run_id in range(363_501, 365_001)],
+    })
+    assert sum(share["pounds"] for share in load["runs"]) == 500_000
+
+    total = timed("GET", "/reports/season?as_of=2026-08-31")["total"]
+    assert total["last_season_whole"]["totals"]["margin"] == 500 * 365 * 180
+    assert total["this_season"]["totals"]["pounds"] == 362 * 70_000 + 500_000
+
+    ponds = timed("GET", "/reports/ponds?as_of=2026-08-31")["ponds"]
+    assert [pond["best_interval_days"] for pond in ponds] == [1] * 500
+
+    groups = timed("GET", "/reports/groups?as_of=2026-08-31")["groups"]
+    assert sum(group["totals"]["runs"] for group in groups) == 500 * 365
