@@ -24,11 +24,11 @@ pub data Advice { verdict: Verdict, best_days: DaysInWater?, intervals: List<Int
 
 // The rule, in its own words and numbers: advice rests on runs of the last 30 days that are all
 // sold.
-spec fn evidence(runs: [Outcome], as_of: Date) -> [Outcome] {
-  runs.filter(run => {
-    run.unsold_sacks == 0 and as_of.day_number() - 30 < run.day.day_number() <= as_of.day_number()
-  })
+spec fn of_last_30_days(runs: [Outcome], as_of: Date) -> [Outcome] {
+  runs.filter(run => as_of.day_number() - 30 < run.day.day_number() <= as_of.day_number())
 }
+
+spec fn sold_out(runs: [Outcome]) -> [Outcome] { runs.filter(run => run.unsold_sacks == 0) }
 
 spec fn at_interval(runs: [Outcome], days: Int) -> [Outcome] {
   runs.filter(run => run.days_in_water == some(days))
@@ -46,7 +46,8 @@ spec fn pays_no_more(runs: [Outcome], days: Int, best: Int) -> Bool {
 
 // `runs` are one pond's, in any order.
 pub fn advise(runs: [Outcome], as_of: Date) -> Advice {
-  spec known = evidence(runs, as_of)
+  spec lately = of_last_30_days(runs, as_of)
+  spec known = sold_out(lately)
 
   // Nobody is sent out at an interval that too few runs support, or that lost money.
   claim if result.best_days is some(best) { shows_profit(at_interval(known, best)) }
@@ -60,57 +61,67 @@ pub fn advise(runs: [Outcome], as_of: Date) -> Advice {
 
   claim (result.verdict == :worth_running) == (result.best_days is not none or shows_profit(known))
 
-  // A pond is never written off unless enough runs show that it lost money.
-  claim if result.verdict == :not_paying { known.size >= 3 and margin_of(known) < 0 }
-  claim if result.verdict == :too_few_runs { known.size < 3 }
+  // A pond is written off only if enough runs lost money, and most of its runs aren't still unsold.
+  claim (result.verdict == :not_paying)
+    == (result.best_days is none
+      and known.size >= 3
+      and margin_of(known) < 0
+      and 2 * known.size >= lately.size)
 
-  recent = runs.filter(run => run.is_settled() and is_recent(run, as_of))
-  prove recent == known
-  best_days = best_interval(recent)
-
-  // A pond that loses money when it's run every day may still pay at a longer interval.
-  verdict: Verdict = if best_days is not none {
-    :worth_running
-  } else if recent.size < enough_runs {
-    :too_few_runs
-  } else if recent.sum(run => run.margin.units) >= 0 {
-    :worth_running
-  } else {
-    :not_paying
+  recent = runs.filter(run => is_recent(run, as_of))
+  settled = recent.filter(run => run.is_settled())
+  prove recent == lately and settled == known
+  best_days = best_interval(settled)
+  tried = Set.of(settled.filter_map(run => run.days_in_water)).keys().sorted()
+  Advice {
+    // A pond that loses money when it's run every day may still pay at a longer interval.
+    verdict: if best_days is none {
+      verdict_on(settled, recent.size - settled.size)
+    } else {
+      :worth_running
+    },
+    best_days,
+    intervals: tried.map(days => interval_of(settled, days)),
   }
+}
 
-  tried = Set.of(recent.filter_map(run => run.days_in_water)).keys().sorted()
-  Advice { verdict, best_days, intervals: tried.map(days => interval_of(recent, days)) }
+fn verdict_on(settled: [Outcome], unsettled_runs: Int) -> Verdict {
+  if settled.size < enough_runs { return :too_few_runs }
+  if settled.sum(run => run.margin.units) >= 0 { return :worth_running }
+
+  // A run that caught nothing is settled at once, while a good one waits for its load. So when the
+  // office is behind, the settled runs make a pond look worse than it is.
+  if unsettled_runs > settled.size { :too_few_runs } else { :not_paying }
 }
 
 // Of two that pay the same, the longer wins, since it takes fewer trips.
-fn best_interval(recent: [Outcome]) -> DaysInWater? {
-  claim if result is some(best) { shows_profit(at_interval(recent, best)) }
+fn best_interval(settled: [Outcome]) -> DaysInWater? {
+  claim if result is some(best) { shows_profit(at_interval(settled, best)) }
   claim every days in 1..366 {
-    if shows_profit(at_interval(recent, days)) {
-      result is some(best) and pays_no_more(recent, days, best)
+    if shows_profit(at_interval(settled, days)) {
+      result is some(best) and pays_no_more(settled, days, best)
     }
   }
 
   var best: Interval? = none
   for days in 1..366 {
     invariant if best is some(leader) {
-      describes(leader, recent) and shows_profit(at_interval(recent, leader.days))
+      describes(leader, settled) and shows_profit(at_interval(settled, leader.days))
     }
 
     invariant every earlier in 1..days {
-      if shows_profit(at_interval(recent, earlier)) {
-        best is some(leader) and pays_no_more(recent, earlier, leader.days)
+      if shows_profit(at_interval(settled, earlier)) {
+        best is some(leader) and pays_no_more(settled, earlier, leader.days)
       }
     }
 
-    interval = interval_of(recent, days)
+    interval = interval_of(settled, days)
     if interval.runs < enough_runs or interval.margin < 0 { continue }
     if best is some(leader) and leader.pays_more_than(interval) { continue }
     prove every earlier in 1..days {
-      if shows_profit(at_interval(recent, earlier)) { pays_no_more(recent, earlier, days) }
+      if shows_profit(at_interval(settled, earlier)) { pays_no_more(settled, earlier, days) }
     } by {
-      if best is some(leader) { pay_is_transitive(recent, earlier, leader.days, days) }
+      if best is some(leader) { pay_is_transitive(settled, earlier, leader.days, days) }
     }
 
     best = interval
@@ -119,17 +130,17 @@ fn best_interval(recent: [Outcome]) -> DaysInWater? {
   best?.days
 }
 
-spec fn describes(interval: Interval, recent: [Outcome]) -> Bool {
-  runs = at_interval(recent, interval.days)
+spec fn describes(interval: Interval, settled: [Outcome]) -> Bool {
+  runs = at_interval(settled, interval.days)
   interval.runs == runs.size
     and interval.traps == traps_of(runs)
     and interval.margin.units == margin_of(runs)
 }
 
-fn interval_of(recent: [Outcome], days: DaysInWater) -> Interval {
-  claim result.days == days and describes(result, recent)
+fn interval_of(settled: [Outcome], days: DaysInWater) -> Interval {
+  claim result.days == days and describes(result, settled)
 
-  runs = recent.filter(run => run.days_in_water == some(days))
+  runs = settled.filter(run => run.days_in_water == some(days))
   Interval {
     days,
     runs: runs.size,

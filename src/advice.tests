@@ -46,3 +46,10 @@ test "a pond can pay with no interval to recommend, or pay at just one interval"
   rushed = advice_on(three(-90, 1) + three(20, 4))
   expect rushed.verdict == :worth_running and rushed.best_days == 4
 }
+
+test "a pond isn't written off for its empty runs while most of its catch waits to be sold" {
+  empty = List.filled(3, run(margin: -100, sacks: 0, pounds: 0))
+  waiting = run(margin: -100, unsold_sacks: 4, pounds: 0)
+  expect advice_on(empty + List.filled(4, waiting)).verdict == :too_few_runs
+  expect advice_on(empty + List.filled(3, waiting)).verdict == :not_paying
+}

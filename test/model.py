@@ -178,7 +178,7 @@ def check_reports(as_of):
         if paying or (len(settled) >= 3 and total(settled, "margin") >= 0):
             verdict = "worth_running"
         else:
-            verdict = "not_paying" if len(settled) >= 3 else "too_few_runs"
+            verdict = "not_paying" if len(settled) >= max(3, len(recent) / 2) else "too_few_runs"
         assert pond["best_interval_days"] == (max(paying)[1] if paying else None), (as_of, pond)
         assert pond["verdict"] == verdict and pond["recent"] == figures(recent), (as_of, pond)
         verdicts.add(verdict)
