@@ -4,6 +4,8 @@
 SPEC.md is a brief, so these were decided without the owner.
 
 - **How many runs are "enough", and how recent?** Three at the same interval, in the last 30 days.
+- **Does each run have to cover its costs?** No: the runs at an interval have to, taken together.
+  Breaking even counts.
 - **What does "best-paying" compare?** Margin for each trap and day in the water. Margin for each
   run would favor long waits, which earn more on a trip but leave room for fewer trips.
 - **Is "days in the water" the same as "days since the last run"?** It's taken to be, and not the
@@ -24,3 +26,30 @@ SPEC.md is a brief, so these were decided without the owner.
 4. A margin is what the catch sold for, less all of its bait, fuel and labor.
 5. I'm never told to run at an interval that has too few recent runs behind it, or that lost money.
 6. A landowner sees nothing of anyone else's ponds, and a hand sees no money.
+
+## Other rules
+- A day is a date in Louisiana, from 2000 to 2999. A run or a load can't be dated in the future.
+- A run is refused until its bait, fuel and labor all have a price on its day, and a price can't be
+  removed if that would leave a run without one. Changing a past price changes those runs' costs.
+- A bait's name has up to 40 lower-case letters, digits and hyphens.
+- A hand can correct or remove only their own runs, and only until some of their sacks are sold.
+- A run that's in a load can't be removed until it's taken out of that load.
+- A load names each grade and each run once. Each grade's line is rounded to the cent, half up.
+- A hundredth of a pound or a cent that's left over goes to the run that lost the most by rounding,
+  or else to the one that was logged first.
+- Sacks that die or are given away are entered as a load at a price of 0, so that their run settles.
+- Revenue counts on the day of the run, and not of the sale. So `as_of` picks runs by their day, and
+  shows them with all that has been entered since.
+- A pond's first run of a season has no days in the water, and supports no interval.
+- Of two intervals that pay the same, the longer is recommended.
+- A pond is `worth_running` if it has a recommended interval, or if three or more recent settled runs
+  covered their costs together. If they didn't, it's `not_paying`, unless most of its recent runs
+  aren't settled yet. Otherwise it's `too_few_runs`.
+- Ponds are listed by verdict, and then by recent margin for each trap.
+- Water temperature is optional, from 32 to 110 °F, and is grouped in bands such as 60 to 64.
+- February 29 is set against February 28 of the year before.
+- A pond has at most one landowner, who sees all of its history. One who loses it sees none.
+- An account's role never changes. ADMIN_TOKEN always signs in as the first farmer, and is only ended
+  by changing that setting.
+- The farm may have 500 ponds, and a report 10,000 groups. A run may have 100,000 traps and 10,000
+  sacks, a quantity may be up to 100,000, and a price up to $1,000.
