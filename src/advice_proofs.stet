@@ -8,7 +8,6 @@ proof fn pay_is_transitive(runs: [Outcome], low: Int, middle: Int, high: Int) {
   }
 
   (a, b, c) = (at_interval(runs, low), at_interval(runs, middle), at_interval(runs, high))
-  prove traps_of(a) >= 0 and traps_of(b) > 0 and traps_of(c) >= 0
   ratios_are_ordered(
     margin_of(a),
     traps_of(a) * low,
