@@ -114,5 +114,18 @@ pub Migrations is db.Schema {
         """,
       message: "A run's sacks would be sold before the day that they were landed.",
     ),
+    // Each share is less than a hundredth of a pound, and a cent, from its part of the sacks.
+    db_rules.always(
+      "shares_go_by_sacks",
+      "load",
+      """
+        not exists (
+          select 1
+          from share, (select sum(sacks) as sacks from share where load_id = load.id) whole
+          where share.load_id = load.id and (
+            abs(share.pounds * whole.sacks - load.pounds * share.sacks) >= 0.01 * whole.sacks
+            or abs(share.revenue * whole.sacks - load.revenue * share.sacks) >= 0.01 * whole.sacks))
+        """,
+    ),
   ]
 }

@@ -52,6 +52,34 @@ test "a run's sacks can go to several buyers, but each only once" {
   })
 }
 
+test "a corrected load is shared again, by its new sacks" {
+  with_farm(() => {
+    (north, south, east) = (log_run("North", 6), log_run("South", 4), log_run("East", 5))
+    load = sell([(north, 6), (south, 4)], 350).int_at("id")
+
+    // South leaves the load and East joins it. East loses more by rounding the pounds.
+    corrected = farmer().put("/loads/{load}", ticket([(east, 2), (north, 1)], 100, price: 2.5))
+    expect corrected.json_at("runs")
+      == `[{"run_id":1,"sacks":1,"pounds":33.33,"revenue":83.33},`
+        + `{"run_id":3,"sacks":2,"pounds":66.67,"revenue":166.67}]`
+    expect farmer().get("/loads/{load}").body == corrected.body
+
+    report = farmer().get("/reports/runs")
+    expect [0, 1, 2].map(i => report.json_at("items.{i}.revenue")) == ["166.67", "0.00", "83.33"]
+    expect [0, 1, 2].map(i => report.int_at("items.{i}.unsold_sacks")) == [3, 4, 5]
+  })
+}
+
+test "of runs that lose the same by rounding, the first that was logged gets what's left" {
+  with_farm(() => {
+    runs = ["North", "South", "East"].map(pond => (log_run(pond, 1), 1))
+    expect sell(runs.reversed(), 100, price: 1).json_at("runs.0")
+      == `{"run_id":1,"sacks":1,"pounds":33.34,"revenue":33.34}`
+    expect farmer().put("/loads/1", ticket(runs.reversed(), 10, price: 1)).json_at("runs.0")
+      == `{"run_id":1,"sacks":1,"pounds":3.34,"revenue":3.34}`
+  })
+}
+
 test "a ticket that can't be right is refused" {
   with_farm(() => {
     run = log_run("North", 6)
@@ -100,6 +128,28 @@ test "the database refuses a load whose shares don't add up" {
       expect db.execute("update load_line set pounds = 349") fails _
       expect db.execute("update load_line set price = 2.5") fails _
       expect db.execute("update load set buyer = 'Guidry'") == 1
+    }
+  })
+}
+
+test "the database refuses shares that add up but don't go by sacks" {
+  with_farm(() => {
+    expect sell([(log_run("North", 6), 6), (log_run("South", 4), 4)], 350).status() == 201
+    expect sell([(log_run("East", 1), 1), (log_run("West", 2), 2)], 100).status() == 201
+    with db.Pool = db.new_pool(), Db = test_db.of_scene() {
+      expect db.execute("""
+        update share set pounds = case run_id when 1 then 210.01 else 139.99 end where load_id = 1
+        """) fails _
+      expect db.execute("""
+        update share set revenue = case run_id when 1 then 419.99 else 280.01 end where load_id = 1
+        """) fails _
+      expect db.execute("update share set sacks = 5 where run_id = 1") fails _
+
+      // Either run may have a hundredth that's left over.
+      expect db.execute("""
+        update share set pounds = case run_id when 3 then 33.34 else 66.66 end where load_id = 2
+        """)
+        == 2
     }
   })
 }
