@@ -3,6 +3,21 @@ import server/db
 import server/db_rules
 import server/idempotency_sql
 
+// These two are part of steps that have run, so they can't be edited either.
+const run_has_prices: Literal = """
+  exists (select 1 from price where item = new.bait and from_day <= new.day)
+  and exists (select 1 from price where item = 'fuel' and from_day <= new.day)
+  and exists (select 1 from price where item = 'labor' and from_day <= new.day)
+  """
+
+// No run needs the item between the old price's day and the first day that still has a price.
+const old_price_is_covered: Literal = """
+  not exists (
+    select 1 from run
+    where old.item in (run.bait, 'fuel', 'labor') and run.day >= old.from_day
+      and run.day < (select coalesce(min(from_day), 'infinity') from price where item = old.item))
+  """
+
 pub type Migrations {}
 
 // At startup the server runs any of these that it hasn't run before. To change a table, add a step
@@ -127,5 +142,11 @@ pub Migrations is db.Schema {
             or abs(share.revenue * whole.sacks - load.revenue * share.sacks) >= 0.01 * whole.sacks))
         """,
     ),
+    // Every run has its three prices. As one `always` rule, that would check all the later runs
+    // whenever a past price was entered, which takes ten seconds on the largest farm.
+    db_rules.on_insert("new_run_has_prices", "run", run_has_prices),
+    db_rules.on_update("changed_run_has_prices", "run", run_has_prices),
+    db_rules.on_update("changed_price_is_covered", "price", old_price_is_covered),
+    db_rules.on_delete("removed_price_is_covered", "price", old_price_is_covered),
   ]
 }

@@ -1,7 +1,11 @@
 import keys
 import tasks
+import time { Date }
+import server/db { Db }
 import server/scenarios { move_clock }
+import server/test_db
 import ./farm { Trip, add_person, add_pond, farmer, sell, with_farm, with_server }
+import ./samples { date }
 
 with scenarios
 with Keys, KeyChecks = farm.test_keys()
@@ -62,6 +66,52 @@ test "no run is ever without a price for its bait, its fuel and its labor" {
       expect farmer().delete("/prices/{item}/2027-02-20").text_at("code") == "price_in_use"
       farm.set_price(item, "2027-01-01", 3)
       expect farmer().delete("/prices/{item}/2027-02-20").status() == 204
+    }
+  })
+}
+
+test "the database refuses a run that lacks a price" {
+  late = each("shad", "fuel", "labor")
+  with_server(() => {
+    _ = add_pond("North")
+    for item in ["shad", "fuel", "labor"] {
+      farm.set_price(item, if item == late { "2027-02-20" } else { "2027-01-01" }, 1)
+    }
+
+    with db.Pool = db.new_pool(), Db = test_db.of_scene() {
+      expect insert_run(date("2027-02-19")) fails _
+      expect insert_run(date("2027-02-20")) == 1
+      expect db.execute("update run set day = '2027-02-19'") fails _
+      expect db.execute("update run set bait = 'pellets'") fails _
+      expect db.execute("update run set day = '2027-02-21'") == 1
+    }
+  })
+}
+
+fn insert_run(day: Date) -> Int {
+  db.execute("""
+    insert into run (
+      pond_id, day, traps, sacks, bait, bait_pounds, fuel_gallons, labor_hours, logged_by)
+    values (1, {day}, 400, 4, 'shad', 100, 6, 2, 1)
+    """)
+}
+
+test "the database keeps a price that a run needs" {
+  item = each("shad", "fuel", "labor")
+  with_farm(() => {
+    _ = Trip { pond_id: add_pond("North"), day: "2027-02-20" }.log()
+    with db.Pool = db.new_pool(), Db = test_db.of_scene() {
+      expect db.execute("delete from price where item = {item}") fails _
+      expect db.execute("update price set item = 'other' where item = {item}") fails _
+      expect db.execute("update price set from_day = '2027-02-21' where item = {item}") fails _
+      expect db.execute("update price set from_day = '2027-02-20' where item = {item}") == 1
+      expect db.execute("delete from price where item = 'pellets'") == 1
+
+      // A later price doesn't cover the run, and an earlier one does.
+      expect db.execute("insert into price values ({item}, '2027-02-21', 1)") == 1
+      expect db.execute("delete from price where item = {item} and from_day = '2027-02-20'") fails _
+      expect db.execute("insert into price values ({item}, '2027-02-19', 1)") == 1
+      expect db.execute("delete from price where item = {item} and from_day >= '2027-02-20'") == 2
     }
   })
 }
