@@ -20,8 +20,18 @@ pub fn check_has_come(day: Day) {
 }
 
 // A season begins on September 1, and is named for the year in which it ends.
+pub spec fn is_in_season(day: Date, season: Int) -> Bool {
+  day.year == season - 1 and day.month >= 9 or day.year == season and day.month <= 8
+}
+
 pub fn season_of(day: Date) -> Int {
+  claim is_in_season(day, result)
+
   if day.month >= 9 { day.year + 1 } else { day.year }
 }
 
-pub fn season_start(season: Int) -> Date { Date { year: season - 1, month: 9, day: 1 } }
+pub fn season_start(season: Int) -> Date {
+  claim every day: Date { (day >= result) == (season_of(day) >= season) }
+
+  Date { year: season - 1, month: 9, day: 1 }
+}

@@ -50,6 +50,21 @@ pub data Outcome {
 pub Outcome is Json { writes_null = true }
 
 pub fn outcome_of(run: Facts) -> Outcome {
+  // What was logged and sold comes through unchanged.
+  claim result.run_id == run.id and result.pond_id == run.pond_id and result.day == run.day
+  claim result.bait == run.bait and result.water_f == run.water_f
+  claim result.traps == run.traps and result.sacks == run.sacks and result.pounds == run.pounds
+
+  // Every sack is either sold or unsold.
+  claim run.sacks_sold + result.unsold_sacks == run.sacks
+
+  // The traps have been in since the pond's last run, if that was in the same season.
+  claim match run.previous_day {
+    some(previous) if calendar.is_in_season(previous, calendar.season_of(run.day)) =>
+      result.days_in_water is some(days) and previous.day_number() + days == run.day.day_number()
+    else => result.days_in_water is none
+  }
+
   claim result.bait_cost == cost_of(run.bait_pounds, run.bait_price)
   claim result.fuel_cost == cost_of(run.fuel_gallons, run.fuel_price)
   claim result.labor_cost == cost_of(run.labor_hours, run.labor_price)
