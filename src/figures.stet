@@ -1,5 +1,7 @@
 // The totals and rates of any set of runs. Rates can't be combined, so a report adds up tallies, a
 // pond at a time, and only divides at the end.
+part figures_proofs
+
 import json { Json }
 import ./amounts { Pounds, Usd }
 import ./outcomes { Outcome }
@@ -55,19 +57,33 @@ fn Totals.plus(self, other: Totals) -> Totals {
   }
 }
 
-// A run is timed if its days in the water are known.
-pub data Tally {
-  all: Totals = Totals {},
+// A run is timed if its days in the water are known. Only proofs can see `runs`, which takes no
+// memory, and lets a claim say which runs a tally has counted.
+pub type Tally {
+  pub readonly runs: ProofOnly<List<Outcome>> = proof_only([]),
+  pub readonly all: Totals = Totals {},
   settled: Totals = Totals {},
   timed: Totals = Totals {},
   settled_and_timed: Totals = Totals {},
 }
+  // However a tally was put together, it comes to the same as adding up all of its runs at once.
+  claim adds_up(@all, @runs)
+  claim adds_up(@settled, sold_out(@runs))
+  claim adds_up(@timed, with_days(@runs))
+  claim adds_up(@settled_and_timed, sold_out(with_days(@runs)))
+
+pub fn no_runs() -> Tally {
+  claim result.runs.is_empty()
+
+  Tally {}
+}
 
 pub fn tally(runs: [Outcome]) -> Tally {
-  claim is_tally_of(result, runs)
+  claim result.runs == runs
 
   timed = runs.filter(run => run.days_in_water is not none)
   Tally {
+    runs: proof_only(runs),
     all: totals_of(runs),
     settled: totals_of(runs.filter(run => run.is_settled())),
     timed: totals_of(timed),
@@ -76,7 +92,11 @@ pub fn tally(runs: [Outcome]) -> Tally {
 }
 
 pub fn Tally.plus(self, other: Tally) -> Tally {
+  claim result.runs == @runs + other.runs
+
+  proof tallies_add(self, other)
   Tally {
+    runs: proof_only(@runs + other.runs),
     all: @all.plus(other.all),
     settled: @settled.plus(other.settled),
     timed: @timed.plus(other.timed),
@@ -104,12 +124,9 @@ pub Rates is Json { writes_null = true }
 pub data Figures is Json { totals: Totals, settled_runs: Int, rates: Rates }
 
 pub fn Tally.figures(self) -> Figures {
-  // A rate for each trap is the total catch, or margin, over the total traps emptied.
-  claim result.totals == @all
-  claim is_ratio(result.rates.sacks_per_trap, 100 * @all.sacks, @all.traps)
-  claim is_ratio(result.rates.pounds_per_trap, @settled.pounds.units, @settled.traps)
-  claim is_ratio(result.rates.margin_per_trap, @settled.margin.units, @settled.traps)
+  claim are_figures_of(result, @runs)
 
+  proof margins_add_up(@runs)
   Figures {
     totals: @all,
     settled_runs: @settled.runs,
@@ -124,7 +141,11 @@ pub fn Tally.figures(self) -> Figures {
   }
 }
 
-pub fn of(runs: [Outcome]) -> Figures { tally(runs).figures() }
+pub fn of(runs: [Outcome]) -> Figures {
+  claim are_figures_of(result, runs)
+
+  tally(runs).figures()
+}
 
 // Divides an amount that's given in hundredths of its unit.
 pub fn per(hundredths: Int, count: Int) -> Rate? {
@@ -137,28 +158,57 @@ pub fn per(hundredths: Int, count: Int) -> Rate? {
 
 // ## What's proved
 
-spec fn adds_up(totals: Totals, runs: [Outcome]) -> Bool {
-  totals.traps == runs.sum(run => run.traps)
-    and totals.sacks == runs.sum(run => run.sacks)
-    and totals.pounds.units == runs.sum(run => run.pounds.units)
-    and totals.revenue.units == runs.sum(run => run.revenue.units)
-    and totals.margin.units == runs.sum(run => run.margin.units)
+// Every total is the sum of its runs', the margin is the revenue less all three costs, and every
+// rate is one sum over another.
+pub spec fn are_figures_of(figures: Figures, runs: [Outcome]) -> Bool {
+  opaque
+  (rates, settled, timed) = (figures.rates, sold_out(runs), with_days(runs))
+  both = sold_out(timed)
+  adds_up(figures.totals, runs)
+    and is_net_of_costs(figures.totals)
+    and figures.settled_runs == settled.size
+    and is_ratio(rates.sacks_per_trap, 100 * runs.sum(run => run.sacks), traps_of(runs))
+    and is_ratio(rates.pounds_per_trap, pounds_of(settled), traps_of(settled))
+    and is_ratio(rates.margin_per_trap, margin_of(settled), traps_of(settled))
+    and is_ratio(rates.days_in_water, 100 * trap_days_of(timed), traps_of(timed))
+    and is_ratio(rates.pounds_per_trap_day, pounds_of(both), trap_days_of(both))
+    and is_ratio(rates.margin_per_trap_day, margin_of(both), trap_days_of(both))
 }
 
 spec fn sold_out(runs: [Outcome]) -> [Outcome] { runs.filter(run => run.unsold_sacks == 0) }
 
-spec fn is_tally_of(sums: Tally, runs: [Outcome]) -> Bool {
-  adds_up(sums.all, runs) and adds_up(sums.settled, sold_out(runs))
+spec fn with_days(runs: [Outcome]) -> [Outcome] {
+  runs.filter(run => run.days_in_water is not none)
+}
+
+spec fn traps_of(runs: [Outcome]) -> Int { runs.sum(run => run.traps) }
+spec fn pounds_of(runs: [Outcome]) -> Int { runs.sum(run => run.pounds.units) }
+spec fn margin_of(runs: [Outcome]) -> Int { runs.sum(run => run.margin.units) }
+
+spec fn trap_days_of(runs: [Outcome]) -> Int {
+  runs.sum(run => run.traps * (run.days_in_water else 0))
+}
+
+spec fn adds_up(totals: Totals, runs: [Outcome]) -> Bool {
+  totals.runs == runs.size
+    and totals.traps == traps_of(runs)
+    and totals.trap_days == trap_days_of(runs)
+    and totals.sacks == runs.sum(run => run.sacks)
+    and totals.unsold_sacks == runs.sum(run => run.unsold_sacks)
+    and totals.pounds.units == pounds_of(runs)
+    and totals.revenue.units == runs.sum(run => run.revenue.units)
+    and totals.bait_cost.units == runs.sum(run => run.bait_cost.units)
+    and totals.fuel_cost.units == runs.sum(run => run.fuel_cost.units)
+    and totals.labor_cost.units == runs.sum(run => run.labor_cost.units)
+    and totals.margin.units == margin_of(runs)
+}
+
+spec fn is_net_of_costs(totals: Totals) -> Bool {
+  totals.margin == totals.revenue - totals.bait_cost - totals.fuel_cost - totals.labor_cost
 }
 
 // Whether `rate` is `hundredths / 100 / count` to its four places, or none for a count of zero.
-spec fn is_ratio(rate: Rate?, hundredths: Int, count: Int) -> Bool {
+pub spec fn is_ratio(rate: Rate?, hundredths: Int, count: Int) -> Bool {
   known = rate else return count == 0
   count > 0 and -count <= 2 * (known.units * count - hundredths * 100) <= count
-}
-
-// Adding up pond by pond comes to the same as adding up all of the runs at once.
-pub proof fn tallies_add(first: Tally, these: [Outcome], second: Tally, those: [Outcome]) {
-  require is_tally_of(first, these), is_tally_of(second, those)
-  claim is_tally_of(first.plus(second), these + those)
 }

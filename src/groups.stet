@@ -43,7 +43,7 @@ pub fn Groups.new(dimensions: [Dimension]) -> Groups { Groups { dimensions } }
 
 pub fn Groups.add(edit self, runs: [Outcome]) {
   for label, members in runs.group_by(run => label_of(run, @dimensions)) {
-    edit so_far = @tallies.get_or_insert(label, Tally {})
+    edit so_far = @tallies.get_or_insert(label, figures.no_runs())
     so_far = so_far.plus(figures.tally(members))
   }
 

@@ -45,7 +45,7 @@ pub data Outcome {
   fuel_cost: Usd,
   labor_cost: Usd,
   margin: Usd,
-}
+} where @margin == @revenue - @bait_cost - @fuel_cost - @labor_cost
 
 pub Outcome is Json { writes_null = true }
 

@@ -10,9 +10,9 @@ import ./outcomes { Outcome }
 pub fn first_day(as_of: Date) -> Date { calendar.season_start(calendar.season_of(as_of) - 1) }
 
 pub type Tallies {
-  this_season: Tally = Tally {},
-  last_season_to_date: Tally = Tally {},
-  last_season_whole: Tally = Tally {},
+  this_season: Tally = figures.no_runs(),
+  last_season_to_date: Tally = figures.no_runs(),
+  last_season_whole: Tally = figures.no_runs(),
 }
 
 pub fn no_runs() -> Tallies { Tallies {} }
