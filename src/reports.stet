@@ -77,7 +77,7 @@ data SeasonReport is Json { season: Int, as_of: Date, total: Comparison, ponds: 
 
 fn report_season(reader: Reader, edit tx: Tx, period: Period) -> SeasonReport {
   as_of = period.last_day()
-  var total = seasons.no_runs(), ponds = List<PondSeason>()
+  var total = seasons.tally([], as_of), ponds = List<PondSeason>()
   for pond in read_ponds(edit tx, reader) {
     runs = read_runs(edit tx, reader, pond.id, seasons.first_day(as_of), as_of)
     tallies = seasons.tally(runs, as_of)

@@ -26,3 +26,8 @@ test "February 29 is set against February 28" {
   runs = [run(day: "2027-02-28"), run(day: "2027-03-01")]
   expect compare(runs, date("2028-02-29")).last_season_to_date.totals.runs == 1
 }
+
+test "a run from before last season, or after the report's day, isn't counted" {
+  as_of = date("2027-03-01")
+  expect compare([run(day: "2025-08-31"), run(day: "2027-03-02")], as_of) == compare([], as_of)
+}
