@@ -24,7 +24,7 @@ pub data Advice { verdict: Verdict, best_days: DaysInWater?, intervals: List<Int
 
 // The rule, in its own words and numbers: advice rests on runs of the last 30 days that are all
 // sold.
-spec fn of_last_30_days(runs: [Outcome], as_of: Date) -> [Outcome] {
+pub spec fn of_last_30_days(runs: [Outcome], as_of: Date) -> [Outcome] {
   runs.filter(run => as_of.day_number() - 30 < run.day.day_number() <= as_of.day_number())
 }
 
@@ -44,35 +44,70 @@ spec fn pays_no_more(runs: [Outcome], days: Int, best: Int) -> Bool {
   margin_of(these) * (traps_of(those) * best) <= margin_of(those) * (traps_of(these) * days)
 }
 
+// Nobody is sent out at an interval that too few runs support, or that lost money.
+pub spec fn is_supported(best_days: Int?, runs: [Outcome], as_of: Date) -> Bool {
+  if best_days is some(best) {
+    shows_profit(at_interval(sold_out(of_last_30_days(runs, as_of)), best))
+  }
+}
+
+// If any interval qualifies, then one is recommended, and none that qualifies pays better. A longer
+// one doesn't even pay as well.
+pub spec fn is_best(best_days: Int?, runs: [Outcome], as_of: Date) -> Bool {
+  opaque
+  known = sold_out(of_last_30_days(runs, as_of))
+  every days in 1..366 {
+    if shows_profit(at_interval(known, days)) {
+      best_days is some(best)
+        and pays_no_more(known, days, best)
+        and (days <= best or not pays_no_more(known, best, days))
+    }
+  }
+}
+
+// A pond is written off only if enough runs lost money, and most of its runs aren't still unsold.
+pub spec fn is_verdict_on(verdict: Verdict, best_days: Int?, runs: [Outcome], as_of: Date) -> Bool {
+  lately = of_last_30_days(runs, as_of)
+  known = sold_out(lately)
+  (verdict == :worth_running) == (best_days is not none or shows_profit(known))
+    and (verdict == :not_paying)
+      == (best_days is none
+        and known.size >= 3
+        and margin_of(known) < 0
+        and 2 * known.size >= lately.size)
+}
+
 // `runs` are one pond's, in any order.
 pub fn advise(runs: [Outcome], as_of: Date) -> Advice {
+  claim is_supported(result.best_days, runs, as_of)
+  claim is_best(result.best_days, runs, as_of)
+  claim is_verdict_on(result.verdict, result.best_days, runs, as_of)
+
+  // Each interval that was tried is listed once, from the shortest, with its own runs' totals.
   spec lately = of_last_30_days(runs, as_of)
   spec known = sold_out(lately)
-
-  // Nobody is sent out at an interval that too few runs support, or that lost money.
-  claim if result.best_days is some(best) { shows_profit(at_interval(known, best)) }
-
-  // If any interval qualifies, then one is recommended, and none that qualifies pays better.
-  claim every days in 1..366 {
-    if shows_profit(at_interval(known, days)) {
-      result.best_days is some(best) and pays_no_more(known, days, best)
+  claim every interval in result.intervals { interval.runs > 0 and describes(interval, known) }
+  claim every run in known {
+    if run.days_in_water is some(days) {
+      any interval in result.intervals { interval.days == days }
     }
   }
 
-  claim (result.verdict == :worth_running) == (result.best_days is not none or shows_profit(known))
-
-  // A pond is written off only if enough runs lost money, and most of its runs aren't still unsold.
-  claim (result.verdict == :not_paying)
-    == (result.best_days is none
-      and known.size >= 3
-      and margin_of(known) < 0
-      and 2 * known.size >= lately.size)
+  claim every i in 1..result.intervals.size {
+    result.intervals[i - 1].days < result.intervals[i].days
+  }
 
   recent = runs.filter(run => is_recent(run, as_of))
   settled = recent.filter(run => run.is_settled())
   prove recent == lately and settled == known
   best_days = best_interval(settled)
   tried = Set.of(settled.filter_map(run => run.days_in_water)).keys().sorted()
+  intervals = tried.map(days => interval_of(settled, days))
+  prove every run in settled {
+    if run.days_in_water is some(days) { tried.has(days) }
+  }
+
+  prove every i, days in tried { intervals[i].days == days }
   Advice {
     // A pond that loses money when it's run every day may still pay at a longer interval.
     verdict: if best_days is none {
@@ -81,7 +116,7 @@ pub fn advise(runs: [Outcome], as_of: Date) -> Advice {
       :worth_running
     },
     best_days,
-    intervals: tried.map(days => interval_of(settled, days)),
+    intervals,
   }
 }
 
@@ -99,7 +134,9 @@ fn best_interval(settled: [Outcome]) -> DaysInWater? {
   claim if result is some(best) { shows_profit(at_interval(settled, best)) }
   claim every days in 1..366 {
     if shows_profit(at_interval(settled, days)) {
-      result is some(best) and pays_no_more(settled, days, best)
+      result is some(best)
+        and pays_no_more(settled, days, best)
+        and (days <= best or not pays_no_more(settled, best, days))
     }
   }
 
@@ -111,7 +148,9 @@ fn best_interval(settled: [Outcome]) -> DaysInWater? {
 
     invariant every earlier in 1..days {
       if shows_profit(at_interval(settled, earlier)) {
-        best is some(leader) and pays_no_more(settled, earlier, leader.days)
+        best is some(leader)
+          and pays_no_more(settled, earlier, leader.days)
+          and (earlier <= leader.days or not pays_no_more(settled, leader.days, earlier))
       }
     }
 
