@@ -95,6 +95,11 @@ pub fn outcome_of(run: Facts) -> Outcome {
   }
 }
 
+pub spec fn are_outcomes_of(outcomes: [Outcome], runs: [Facts]) -> Bool {
+  outcomes.size == runs.size
+    and every i, run in runs { outcome_of(run) returns _ and outcome_of(run) == outcomes[i] }
+}
+
 // Traps come out between seasons, so it isn't known for a pond's first run of each.
 fn days_in_water(previous_day: Date?, day: Date) -> DaysInWater? {
   previous = try previous_day
