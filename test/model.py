@@ -12,8 +12,11 @@ from fractions import Fraction
 sys.dont_write_bytecode = True
 from farm import call, get, server
 
+VERDICTS = ["worth_running", "too_few_runs", "not_paying"]
+DIMENSIONS = ["pond", "bait", "water", "days"]
+
 rng = random.Random(2027)
-prices, runs, loads = {}, {}, {}
+ponds, prices, runs, loads = {}, {}, {}, {}
 
 
 def amount(low, high, places=2):
@@ -40,7 +43,7 @@ def set_prices(day):
         call("PUT", f"/prices/{item}/{day}", {"price": prices[item, day]})
 
 
-def log_runs(ponds, first_day):
+def log_runs(first_day):
     trips = []
     for pond_id in ponds:
         day = first_day
@@ -144,53 +147,108 @@ def figures(some):
     }
 
 
+def this_season(some, as_of):
+    return [run for run in some if season(run["day"]) == season(as_of) and run["day"] <= as_of]
+
+
+def comparison(some, as_of):
+    this = this_season(some, as_of)
+    last = [run for run in some if season(run["day"]) == season(as_of) - 1]
+    to_date = [run for run in last if run["day"] <= as_of.replace(year=as_of.year - 1)]
+    change = {name: total(this, name) - total(to_date, name) for name in ["sacks", "pounds", "revenue", "margin"]}
+    return {
+        "this_season": figures(this), "last_season_to_date": figures(to_date), "last_season_whole": figures(last),
+        "change": {"runs": len(this) - len(to_date), **change},
+    }
+
+
+def standing(some, as_of):
+    recent = [run for run in some if 0 <= (as_of - run["day"]).days < 30]
+    settled = [run for run in recent if run["unsold_sacks"] == 0]
+    intervals, paying = [], []
+    for days in sorted({run["days"] for run in settled} - {None}):
+        tried = [run for run in settled if run["days"] == days]
+        margin = total(tried, "margin")
+        pay = Fraction(margin) / trap_days(tried)
+        intervals.append({"days": days, "runs": len(tried), "margin": margin, "margin_per_trap_day": rounded(pay, 4)})
+        if len(tried) >= 3 and margin >= 0:
+            paying.append((pay, days))
+    if paying or (len(settled) >= 3 and total(settled, "margin") >= 0):
+        verdict = "worth_running"
+    else:
+        verdict = "not_paying" if len(settled) >= max(3, len(recent) / 2) else "too_few_runs"
+    return {
+        "verdict": verdict, "best_interval_days": max(paying)[1] if paying else None, "intervals": intervals,
+        "recent": figures(recent), "season": figures(this_season(some, as_of)),
+    }
+
+
+def place(pond):
+    margin = pond["recent"]["rates"]["margin_per_trap"]
+    return VERDICTS.index(pond["verdict"]), math.inf if margin is None else -margin, pond["pond_id"]
+
+
+def groups(some, by):
+    members = defaultdict(list)
+    for run in some:
+        # Zero stands for what isn't known, which comes first.
+        facts = {"pond": run["pond_id"], "bait": run["bait"], "water": (run["water_f"] or 0) // 5 * 5, "days": run["days"] or 0}
+        members[tuple((name, value) for name, value in facts.items() if name in by)].append(run)
+
+    def field(name, value):
+        if name == "water":
+            return "water_f", {"from": value, "to": value + 4} if value else None
+        return {"pond": "pond_id", "bait": "bait", "days": "days_in_water"}[name], value or None
+
+    return [{**dict(field(*part) for part in key), **figures(members[key])} for key in sorted(members)]
+
+
+def compare(where, reply, expected):
+    """Fails at the first part of a reply that isn't exactly what the model expects."""
+    if isinstance(reply, dict) and isinstance(expected, dict) and reply.keys() == expected.keys():
+        for name in expected:
+            compare(f"{where} {name}", reply[name], expected[name])
+    elif isinstance(reply, list) and isinstance(expected, list) and len(reply) == len(expected):
+        for at, item in enumerate(expected):
+            compare(f"{where} {at}", reply[at], item)
+    else:
+        assert reply == expected, (where, reply, expected)
+
+
+def runs_of(pond_ids):
+    return [run for run in runs.values() if run["pond_id"] in pond_ids]
+
+
 def check_reports(as_of):
     """Returns the verdicts that came up."""
-    so_far = [run for run in runs.values() if run["day"] <= as_of]
-    this = [run for run in so_far if season(run["day"]) == season(as_of)]
-    last = [run for run in so_far if season(run["day"]) == season(as_of) - 1]
-    last_to_date = [run for run in last if run["day"] <= as_of.replace(year=as_of.year - 1)]
+    def check(report, query="", **expected):
+        path = f"/reports/{report}?as_of={as_of}{query}"
+        compare(path, get(path), {"season": season(as_of), "as_of": str(as_of), **expected})
 
-    report = get(f"/reports/season?as_of={as_of}")
-    for row in [report["total"], *report["ponds"]]:
-        for name, some in [("this_season", this), ("last_season_whole", last), ("last_season_to_date", last_to_date)]:
-            own = [run for run in some if row.get("pond_id") in (None, run["pond_id"])]
-            assert row[name] == figures(own), (as_of, name, row[name], figures(own))
+    def for_each_pond(work_out):
+        return [{"pond_id": id, "name": ponds[id]["name"], **work_out(runs_of([id]), as_of)} for id in ponds]
 
-    groups = defaultdict(list)
-    for run in this:
-        groups[run["pond_id"], run["bait"], run["water_f"] and run["water_f"] // 5 * 5, run["days"]].append(run)
-    for group in get(f"/reports/groups?as_of={as_of}")["groups"]:
-        key = group["pond_id"], group["bait"], group["water_f"] and group["water_f"]["from"], group["days_in_water"]
-        expected = figures(groups.pop(key))
-        assert {name: group[name] for name in expected} == expected, (as_of, key)
-    assert not groups
+    check("season", total=comparison(runs_of(ponds), as_of), ponds=for_each_pond(comparison))
 
-    verdicts = set()
-    for pond in get(f"/reports/ponds?as_of={as_of}")["ponds"]:
-        recent = [run for run in so_far if run["pond_id"] == pond["pond_id"] and (as_of - run["day"]).days < 30]
-        settled = [run for run in recent if run["unsold_sacks"] == 0]
-        paying = []
-        for days in {run["days"] for run in settled} - {None}:
-            some = [run for run in settled if run["days"] == days]
-            if len(some) >= 3 and total(some, "margin") >= 0:
-                paying.append((Fraction(total(some, "margin")) / trap_days(some), days))
-        if paying or (len(settled) >= 3 and total(settled, "margin") >= 0):
-            verdict = "worth_running"
-        else:
-            verdict = "not_paying" if len(settled) >= max(3, len(recent) / 2) else "too_few_runs"
-        assert pond["best_interval_days"] == (max(paying)[1] if paying else None), (as_of, pond)
-        assert pond["verdict"] == verdict and pond["recent"] == figures(recent), (as_of, pond)
-        verdicts.add(verdict)
-    return verdicts
+    ranked = sorted(for_each_pond(standing), key=place)
+    check("ponds", ponds=ranked)
+
+    so_far = this_season(runs_of(ponds), as_of)
+    by, pond_id = rng.sample(DIMENSIONS, rng.randint(1, 3)), rng.choice(list(ponds))
+    check("groups", groups=groups(so_far, DIMENSIONS))
+    check("groups", "".join(f"&by={name}" for name in by), groups=groups(so_far, by))
+    check("groups", f"&pond_id={pond_id}", groups=groups([run for run in so_far if run["pond_id"] == pond_id], DIMENSIONS))
+    return {pond["verdict"] for pond in ranked}
 
 
 with server():
-    ponds = [call("POST", "/ponds", {"name": f"Pond {n}"})[1]["id"] for n in range(5)]
+    for n in range(5):
+        pond = {"name": f"Pond {n}"}
+        ponds[call("POST", "/ponds", pond)[1]["id"]] = pond
     set_prices(date(2025, 1, 1))
     # These stretches cross the start of a season, where mistakes are likeliest.
-    log_runs(ponds, date(2025, 8, 1))
-    log_runs(ponds, date(2026, 8, 1))
+    log_runs(date(2025, 8, 1))
+    log_runs(date(2026, 8, 1))
     sell_most()
     for day in [date(2025, 9, 10), date(2026, 8, 20), date(2026, 9, 15)]:
         set_prices(day)
@@ -201,4 +259,4 @@ with server():
     work_out_runs()
     days = [start + timedelta(n) for start in [date(2025, 8, 2), date(2026, 8, 2)] for n in range(0, 100, 5)]
     seen = set().union(*map(check_reports, days))
-    assert len(seen) == 3, seen
+    assert seen == set(VERDICTS), seen
