@@ -6,15 +6,20 @@ import os
 import subprocess
 import time
 from decimal import Decimal
+from urllib.parse import quote
 
 ADMIN_TOKEN = "the-admin-token-for-scripts"
 
 
-def call(method, path, body=None, expect=(200, 201, 204)):
+def as_json(value):
+    return float(value) if isinstance(value, Decimal) else str(value)
+
+
+def call(method, path, body=None, expect=(200, 201, 204), token=ADMIN_TOKEN):
     """Returns the status and the reply, with its numbers exact."""
     connection = http.client.HTTPConnection("127.0.0.1", int(os.environ["PORT"]), timeout=60)
-    headers = {"authorization": f"Bearer {ADMIN_TOKEN}", "content-type": "application/json"}
-    text = None if body is None else json.dumps(body, default=float, separators=(",", ":"))
+    headers = {"authorization": f"Bearer {token}", "content-type": "application/json"}
+    text = None if body is None else json.dumps(body, default=as_json, separators=(",", ":"))
     with contextlib.closing(connection):
         connection.request(method, path, text, headers)
         response = connection.getresponse()
@@ -23,8 +28,18 @@ def call(method, path, body=None, expect=(200, 201, 204)):
     return response.status, json.loads(reply, parse_float=Decimal) if reply else None
 
 
-def get(path):
-    return call("GET", path)[1]
+def get(path, token=ADMIN_TOKEN):
+    return call("GET", path, token=token)[1]
+
+
+def get_all(path, token=ADMIN_TOKEN):
+    """Returns the items of every page of a list."""
+    page = get(f"{path}?limit=50", token)
+    items = page["items"]
+    while page.get("next"):
+        page = get(f"{path}?limit=50&after={quote(page['next'])}", token)
+        items += page["items"]
+    return items
 
 
 @contextlib.contextmanager

@@ -1,19 +1,21 @@
 #!/usr/bin/env python3
-"""Works two random seasons through the built server, and checks its reports against a plain model
-that's written from SPEC.md and NOTES.md. This covers the SQL that feeds the proved functions."""
+"""Works two random seasons through the built server, corrects them, and checks what each role is
+told against a plain model that's written from SPEC.md and NOTES.md. This covers the SQL that feeds
+the proved functions."""
 import math
 import random
 import sys
-from collections import defaultdict
+from collections import Counter, defaultdict, namedtuple
 from datetime import date, timedelta
 from decimal import Decimal
 from fractions import Fraction
 
 sys.dont_write_bytecode = True
-from farm import call, get, server
+from farm import call, get, get_all, server
 
 VERDICTS = ["worth_running", "too_few_runs", "not_paying"]
 DIMENSIONS = ["pond", "bait", "water", "days"]
+Person = namedtuple("Person", "id role token")
 
 rng = random.Random(2027)
 ponds, prices, runs, loads = {}, {}, {}, {}
@@ -32,15 +34,40 @@ def season(day):
     return day.year + (day.month >= 9)
 
 
+def sold(run_id):
+    return sum(part["sacks"] for load in loads.values() for part in load["runs"] if part["run_id"] == run_id)
+
+
 def unsold(run_id):
-    sold = sum(part["sacks"] for load in loads.values() for part in load["runs"] if part["run_id"] == run_id)
-    return runs[run_id]["sacks"] - sold
+    return runs[run_id]["sacks"] - sold(run_id)
+
+
+def add_person(role):
+    id = call("POST", "/accounts", {"name": role, "role": role})[1]["id"]
+    return Person(id, role, call("POST", f"/accounts/{id}/token")[1]["token"])
+
+
+def someone(*roles):
+    return rng.choice([person for person in people if person.role in roles])
+
+
+def send(person, method, path, body, status):
+    return call(method, path, body, [status], person.token)[1]
 
 
 def set_prices(day):
     for item, low, high in [("shad", 0.3, 0.7), ("pellets", 0.2, 0.4), ("fuel", 2.5, 4), ("labor", 12, 20)]:
         prices[item, day] = amount(low, high, 3)
-        call("PUT", f"/prices/{item}/{day}", {"price": prices[item, day]})
+        send(someone("office"), "PUT", f"/prices/{item}/{day}", {"price": prices[item, day]}, 204)
+
+
+def draw_run(pond_id, day):
+    return {
+        "pond_id": pond_id, "day": day, "traps": rng.randint(50, 600),
+        "sacks": rng.randint(0, 2 * pond_id), "bait": rng.choice(["shad", "pellets"]),
+        "bait_pounds": amount(20, 200), "fuel_gallons": amount(1, 8), "labor_hours": amount(1, 5),
+        "water_f": rng.choice([None, 54, 55, 59, 60, 71]),
+    }
 
 
 def log_runs(first_day):
@@ -52,13 +79,19 @@ def log_runs(first_day):
             day += timedelta(rng.choice([1, 2, 2, 3, 4]))
     rng.shuffle(trips)
     for pond_id, day in trips:
-        run = {
-            "pond_id": pond_id, "day": str(day), "traps": rng.randint(50, 600),
-            "sacks": rng.randint(0, 2 * pond_id), "bait": rng.choice(["shad", "pellets"]),
-            "bait_pounds": amount(20, 200), "fuel_gallons": amount(1, 8), "labor_hours": amount(1, 5),
-            "water_f": rng.choice([None, 54, 55, 59, 60, 71]),
-        }
-        runs[call("POST", "/runs", run)[1]["id"]] = {**run, "day": day}
+        hand, run = someone("hand"), draw_run(pond_id, day)
+        runs[send(hand, "POST", "/runs", run, 201)["id"]] = {**run, "logged_by": hand.id}
+
+
+def draw_load(parts):
+    sacks = sum(part["sacks"] for part in parts)
+    return {
+        "day": max(runs[part["run_id"]]["day"] for part in parts), "buyer": "Guidry", "runs": parts,
+        "grades": [
+            {"grade": grade, "pounds": amount(10 * sacks, 20 * sacks), "price": amount(0.5, 2.5, 3)}
+            for grade in rng.sample(["jumbo", "large", "medium", "peeler"], 2)
+        ],
+    }
 
 
 def sell_most():
@@ -66,24 +99,93 @@ def sell_most():
         left = [run_id for run_id in runs if unsold(run_id)]
         if len(left) < 20:
             return
-        parts = [
+        load = draw_load([
             {"run_id": run_id, "sacks": rng.choice([1, unsold(run_id), unsold(run_id)])}
             for run_id in rng.sample(left, rng.randint(1, 7))
-        ]
-        sacks = sum(part["sacks"] for part in parts)
-        load = {
-            "day": "2026-10-31", "buyer": "Guidry", "runs": parts,
-            "grades": [
-                {"grade": grade, "pounds": amount(10 * sacks, 20 * sacks), "price": amount(0.5, 2.5, 3)}
-                for grade in rng.sample(["jumbo", "large", "medium", "peeler"], 2)
-            ],
-        }
-        loads[call("POST", "/loads", load)[1]["id"]] = load
+        ])
+        loads[send(someone("office"), "POST", "/loads", load, 201)["id"]] = load
         if rng.random() < 0.1:
             removed = rng.choice(list(loads))
-            call("DELETE", f"/loads/{removed}")
+            send(someone("office"), "DELETE", f"/loads/{removed}", None, 204)
             del loads[removed]
 
+
+# ## Corrections
+# Each is made in the model first. The server has to refuse just those that break a rule there.
+
+def broken_rule():
+    if len({(run["pond_id"], run["day"]) for run in runs.values()}) < len(runs):
+        return "two runs in a day"
+    left = {run_id: run["sacks"] for run_id, run in runs.items()}
+    for load in loads.values():
+        for part in load["runs"]:
+            if part["run_id"] not in runs:
+                return "a sold run is gone"
+            if load["day"] < runs[part["run_id"]]["day"]:
+                return "sold before it was landed"
+            left[part["run_id"]] -= part["sacks"]
+    if min(left.values()) < 0:
+        return "sold twice"
+    for run in runs.values():
+        if not {run["bait"], "fuel", "labor"} <= {item for item, day in prices if day <= run["day"]}:
+            return "no price"
+
+
+def attempt(person, method, path, body, table, key, new):
+    """Sets table[key] to `new`, or removes it if that's None. Returns what came of it."""
+    old = table.pop(key)
+    if new is not None:
+        table[key] = new
+    refusal = broken_rule()
+    send(person, method, path, body, 409 if refusal else 204 if method == "DELETE" else 200)
+    if refusal:
+        table[key] = old
+    return refusal or f"{method} {path.split('/')[1]} as {person.role}"
+
+
+def correct_run():
+    untouched = [run_id for run_id in runs if not sold(run_id)]
+    person, run_id = someone("hand", "office"), rng.choice(rng.choice([list(runs), untouched or list(runs)]))
+    run = runs[run_id]
+    if rng.random() < 0.15:
+        method, changes, new = "DELETE", None, None
+    else:
+        other = draw_run(rng.choice(list(ponds)), run["day"] + timedelta(rng.randint(-3, 3)))
+        changes = dict(rng.sample(list(other.items()), 3))
+        method, new = "PATCH", {**run, **changes}
+    if person.role == "hand" and (run["logged_by"] != person.id or sold(run_id)):
+        send(person, method, f"/runs/{run_id}", changes, 403)
+        return "not theirs to correct"
+    return attempt(person, method, f"/runs/{run_id}", changes, runs, run_id, new)
+
+
+def correct_load():
+    load_id = rng.choice(list(loads))
+    sacks = {part["run_id"]: part["sacks"] for part in loads[load_id]["runs"] if rng.random() < 0.8}
+    for run_id in rng.sample(list(sacks), min(len(sacks), 1)):
+        sacks[run_id] = max(1, sacks[run_id] + rng.choice([-1, 0, 1]))
+    left = [run_id for run_id in runs if unsold(run_id)]
+    for run_id in rng.sample(left, 1) if left else [rng.choice(list(runs))]:
+        sacks[run_id] = sacks.get(run_id, 0) + max(1, unsold(run_id))
+    load = draw_load([{"run_id": run_id, "sacks": count} for run_id, count in sacks.items()])
+    load["day"] += timedelta(rng.randint(-1, 5))
+    return attempt(someone("office"), "PUT", f"/loads/{load_id}", load, loads, load_id, load)
+
+
+def remove_price():
+    item, day = rng.choice(list(prices))
+    return attempt(someone("office"), "DELETE", f"/prices/{item}/{day}", None, prices, (item, day), None)
+
+
+def change_landowners():
+    """Every pond passes to the next of the landowners, or to the farm itself."""
+    owners = [None] + [person.id for person in people if person.role == "landowner"]
+    for pond_id, pond in ponds.items():
+        pond["landowner_id"] = owners[(owners.index(pond["landowner_id"]) + 1) % len(owners)]
+        call("PATCH", f"/ponds/{pond_id}", {"landowner_id": pond["landowner_id"]})
+
+
+# ## What the server should say
 
 def shares(whole, parts):
     """Largest remainders, in hundredths, with ties to the run that was logged first."""
@@ -94,6 +196,11 @@ def shares(whole, parts):
     for run_id in by_loss[: int(whole * 100) - sum(units.values())]:
         units[run_id] += 1
     return {run_id: Decimal(value).scaleb(-2) for run_id, value in units.items()}
+
+
+def ticket_totals(load):
+    lines = load["grades"]
+    return sum(line["pounds"] for line in lines), sum(rounded(line["pounds"] * line["price"], 2) for line in lines)
 
 
 def work_out_runs():
@@ -109,9 +216,7 @@ def work_out_runs():
         ]
         run["days"] = min(gaps, default=None)
     for load in loads.values():
-        pounds = sum(line["pounds"] for line in load["grades"])
-        revenue = sum(rounded(line["pounds"] * line["price"], 2) for line in load["grades"])
-        for name, whole in [("pounds", pounds), ("revenue", revenue)]:
+        for name, whole in zip(["pounds", "revenue"], ticket_totals(load)):
             for run_id, share in shares(whole, load["runs"]).items():
                 runs[run_id][name] += share
     for run in runs.values():
@@ -219,21 +324,54 @@ def runs_of(pond_ids):
     return [run for run in runs.values() if run["pond_id"] in pond_ids]
 
 
-def check_reports(as_of):
+def ponds_of(person):
+    return [id for id, pond in ponds.items() if person.role != "landowner" or pond["landowner_id"] == person.id]
+
+
+def check_lists(person):
+    def check(path, expected):
+        compare(f"{person.role} {path}", get_all(path, person.token), expected)
+
+    def fields(run, names):
+        return {"day": str(run["day"]), **{name: run[name] for name in f"pond_id traps sacks bait water_f {names}".split()}}
+
+    visible = ponds_of(person)
+    latest = sorted((id for id in runs if runs[id]["pond_id"] in visible), key=lambda id: (runs[id]["day"], id))[::-1]
+    check("/ponds", [{"id": id, **ponds[id]} for id in visible])
+    check("/runs", [
+        {"id": id, "sacks_sold": sold(id), **fields(runs[id], "bait_pounds fuel_gallons labor_hours logged_by")}
+        for id in latest
+    ])
+    if person.role != "hand":
+        money = "unsold_sacks pounds revenue bait_cost fuel_cost labor_cost margin"
+        check("/reports/runs", [{"run_id": id, "days_in_water": runs[id]["days"], **fields(runs[id], money)} for id in latest])
+
+
+def check_loads():
+    for load_id, load in loads.items():
+        pounds, revenue = (shares(whole, load["runs"]) for whole in ticket_totals(load))
+        compare(f"load {load_id}", get(f"/loads/{load_id}", someone("office").token)["runs"], [
+            {**part, "pounds": pounds[part["run_id"]], "revenue": revenue[part["run_id"]]}
+            for part in sorted(load["runs"], key=lambda part: part["run_id"])
+        ])
+
+
+def check_reports(person, as_of):
     """Returns the verdicts that came up."""
     def check(report, query="", **expected):
         path = f"/reports/{report}?as_of={as_of}{query}"
-        compare(path, get(path), {"season": season(as_of), "as_of": str(as_of), **expected})
+        compare(f"{person.role} {path}", get(path, person.token), {"season": season(as_of), "as_of": str(as_of), **expected})
 
     def for_each_pond(work_out):
-        return [{"pond_id": id, "name": ponds[id]["name"], **work_out(runs_of([id]), as_of)} for id in ponds]
+        return [{"pond_id": id, "name": ponds[id]["name"], **work_out(runs_of([id]), as_of)} for id in visible]
 
-    check("season", total=comparison(runs_of(ponds), as_of), ponds=for_each_pond(comparison))
+    visible = ponds_of(person)
+    check("season", total=comparison(runs_of(visible), as_of), ponds=for_each_pond(comparison))
 
     ranked = sorted(for_each_pond(standing), key=place)
     check("ponds", ponds=ranked)
 
-    so_far = this_season(runs_of(ponds), as_of)
+    so_far = this_season(runs_of(visible), as_of)
     by, pond_id = rng.sample(DIMENSIONS, rng.randint(1, 3)), rng.choice(list(ponds))
     check("groups", groups=groups(so_far, DIMENSIONS))
     check("groups", "".join(f"&by={name}" for name in by), groups=groups(so_far, by))
@@ -241,9 +379,22 @@ def check_reports(as_of):
     return {pond["verdict"] for pond in ranked}
 
 
+def check_everything():
+    work_out_runs()
+    check_loads()
+    for person in people:
+        check_lists(person)
+    days = [start + timedelta(n) for start in [date(2025, 8, 2), date(2026, 8, 2)] for n in range(0, 100, 5)]
+    seen = set()
+    for as_of in days:
+        seen |= check_reports(someone("farmer", "office"), as_of) | check_reports(someone("landowner"), as_of)
+    assert seen == set(VERDICTS), seen
+
+
 with server():
-    for n in range(5):
-        pond = {"name": f"Pond {n}"}
+    people = [add_person(role) for role in ["farmer", "office", "hand", "hand", "landowner", "landowner"]]
+    for n, owner in enumerate([None, people[4].id, people[5].id, people[4].id, None]):
+        pond = {"name": f"Pond {n}", "landowner_id": owner}
         ponds[call("POST", "/ponds", pond)[1]["id"]] = pond
     set_prices(date(2025, 1, 1))
     # These stretches cross the start of a season, where mistakes are likeliest.
@@ -255,8 +406,17 @@ with server():
     for run_id in [run_id for run_id in runs if unsold(run_id) == runs[run_id]["sacks"]][::4]:
         call("DELETE", f"/runs/{run_id}")
         del runs[run_id]
+    check_everything()
 
-    work_out_runs()
-    days = [start + timedelta(n) for start in [date(2025, 8, 2), date(2026, 8, 2)] for n in range(0, 100, 5)]
-    seen = set().union(*map(check_reports, days))
-    assert seen == set(VERDICTS), seen
+    outcomes = Counter()
+    for _ in range(2):
+        outcomes.update(step() for step in rng.choices([correct_run, correct_load, remove_price], [30, 10, 1], k=300))
+        change_landowners()
+        check_everything()
+
+    # The draws have to reach every kind of correction, and every reason to refuse one.
+    assert set(outcomes) == {
+        "PATCH runs as hand", "PATCH runs as office", "DELETE runs as hand", "DELETE runs as office",
+        "PUT loads as office", "DELETE prices as office", "not theirs to correct", "two runs in a day",
+        "a sold run is gone", "sold before it was landed", "sold twice", "no price",
+    }, outcomes
