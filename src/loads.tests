@@ -108,6 +108,19 @@ test "when three loads take the same sacks at once, no more are sold than were l
   })
 }
 
+test "when a load is corrected twice at once, it has the shares of one ticket" {
+  with_farm(() => {
+    (north, south, east) = (log_run("North", 6), log_run("South", 4), log_run("East", 5))
+    _ = sell([(north, 6), (south, 4)], 350)
+    tickets = [ticket([(north, 1), (east, 3)], 100), ticket([(south, 2), (east, 5)], 210)]
+    replies =
+      simulate(only: [], () => tasks.map_index(2, i => farmer().put("/loads/1", tickets[i])))
+    expect replies.map(reply => reply.status()) == [200, 200]
+    expect replies.map(reply => reply.json_at("runs.1.pounds")) == ["75.00", "150.00"]
+    expect replies.map(reply => reply.body).has(farmer().get("/loads/1").body)
+  })
+}
+
 test "a retry doesn't sell twice, even if a reply is lost" {
   with_farm(() => {
     body = ticket([(log_run("North", 6), 2)], 70)

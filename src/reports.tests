@@ -1,6 +1,7 @@
 import keys
+import tasks
 import server/scenarios
-import ./farm { Trip, add_person, add_pond, farmer, sell, with_farm }
+import ./farm { Trip, add_person, add_pond, farmer, sell, ticket, with_farm }
 import ./amounts
 
 with scenarios
@@ -166,5 +167,23 @@ test "season totals are set against last year's, and a landowner's total is only
     }
 
     expect farmer().get("/reports/season?as_of=0000-01-01").status() == 400
+  })
+}
+
+// A report reads one pond at a time, so it could otherwise count those pounds twice, or not at all.
+test "a report counts each pound once, even as a load is moved between ponds" {
+  with_farm(() => {
+    runs = List.filled_by(12, n => Trip { pond_id: add_pond("Pond {n}"), day: "2027-02-20" }.log())
+    _ = sell([(runs[0], 4)], 140)
+    replies = simulate(only: [], () => tasks.map_index(2, i => {
+      if i == 0 {
+        return farmer().put("/loads/1", ticket([(runs[11], 4)], 140))
+      }
+
+      farmer().get("/reports/season")
+    }))
+
+    expect replies[0].status() == 200
+    expect replies[1].json_at("total.this_season.totals.pounds") == "140.00"
   })
 }
