@@ -23,6 +23,8 @@ data Person { id: Int, role: Role }
 
 // Refuses a caller whose role isn't listed. The library holds what `sign_in` gave it.
 fn admit_roles(by: SignedIn<Text>, allowed: [Role]) -> Person {
+  claim if succeeds { result.role == Role.all[by.role] }
+
   role = Role.all[by.role]
   if not allowed.has(role) { fail error.forbidden() }
   Person { id: by.id.to_int() else panic("an account's id is a number"), role }
@@ -38,6 +40,8 @@ pub check Farmer { person: Person }
 pub Farmer is verbs.Caller<Text> {
   checks = refused_roles([:farmer])
   fn admit(take by: SignedIn<Text>, _given: (), edit _tx: NoDatabase) -> Farmer {
+    claim if succeeds { Role.all[by.role] == :farmer }
+
     Farmer { person: admit_roles(by, [:farmer]) }
   }
 }
@@ -58,6 +62,9 @@ pub check Office { person: Person }
 pub Office is verbs.Caller<Text> {
   checks = refused_roles([:office, :farmer])
   fn admit(take by: SignedIn<Text>, _given: (), edit _tx: NoDatabase) -> Office {
+    // The office sees money, and everyone's ponds.
+    claim if succeeds { Role.all[by.role] is not :hand | :landowner }
+
     Office { person: admit_roles(by, [:office, :farmer]) }
   }
 }
@@ -68,6 +75,9 @@ pub check Crew { person: Person }
 pub Crew is verbs.Caller<Text> {
   checks = refused_roles([:hand, :office, :farmer])
   fn admit(take by: SignedIn<Text>, _given: (), edit _tx: NoDatabase) -> Crew {
+    // The crew sees everyone's ponds.
+    claim if succeeds { Role.all[by.role] != :landowner }
+
     Crew { person: admit_roles(by, [:hand, :office, :farmer]) }
   }
 }
@@ -82,6 +92,8 @@ pub check Reader { person: Person }
 pub Reader is verbs.Caller<Text> {
   checks = refused_roles([:landowner, :office, :farmer])
   fn admit(take by: SignedIn<Text>, _given: (), edit _tx: NoDatabase) -> Reader {
+    claim if succeeds { Role.all[by.role] != :hand }
+
     Reader { person: admit_roles(by, [:landowner, :office, :farmer]) }
   }
 }
