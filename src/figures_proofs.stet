@@ -10,9 +10,17 @@ proof fn tallies_add(first: Tally, second: Tally) {
 
   (these, those) = (first.runs, second.runs)
   filters_join(these, those)
+
+  // Each of the four totals is over its own part of the runs: all of them,
   totals_add(first.all, these, second.all, those)
+
+  // those that are settled,
   totals_add(first.settled, sold_out(these), second.settled, sold_out(those))
+
+  // those that are timed,
   totals_add(first.timed, with_days(these), second.timed, with_days(those))
+
+  // and those that are both.
   totals_add(
     first.settled_and_timed,
     sold_out(with_days(these)),
