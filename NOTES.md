@@ -18,6 +18,11 @@ SPEC.md is a brief, so these were decided without the owner.
   which it ends.
 - **Can a pond be run twice in a day?** A pond has one run a day, so two boats add theirs together.
 - **May a landowner see money?** Yes: the same reports as the farmer, for their own ponds alone.
+- **May a landowner tell how busy the rest of the farm is?** Rule 6 says no, but today they can in one
+  way. Ids count up across the farm, so the gaps between their own show about how many other ponds
+  and runs were added. Hiding that takes random ids, which every client would notice.
+- **May a landowner learn from a mixed load?** Sharing by sacks means that their share shows what the
+  load's average sack weighed and fetched, and other ponds' sacks are part of that average.
 
 ## Rules that must always hold
 1. Every pound and every cent of a load goes to one run, once, in proportion to its sacks.
@@ -26,6 +31,7 @@ SPEC.md is a brief, so these were decided without the owner.
 4. A margin is what the catch sold for, less all of its bait, fuel and labor.
 5. I'm never told to run at an interval that has too few recent runs behind it, or that lost money.
 6. A landowner sees nothing of anyone else's ponds, and a hand sees no money.
+7. Every run has a price for its bait, its fuel and its labor on its day.
 
 ## Other rules
 - A day is a date in Louisiana, from 2000 to 2999. A run or a load can't be dated in the future.
