@@ -1,6 +1,6 @@
 import keys
 import tasks
-import server/scenarios
+import server/scenarios { set_peer }
 import ./farm { Trip, add_person, add_pond, farmer, sell, ticket, with_farm }
 import ./amounts
 
@@ -185,5 +185,26 @@ test "a report counts each pound once, even as a load is moved between ponds" {
 
     expect replies[0].status() == 200
     expect replies[1].json_at("total.this_season.totals.pounds") == "140.00"
+  })
+}
+
+// A statement takes none of a scene's time, so a slow database stands in for a large farm. Each
+// report here takes about 40 seconds, and there are more of them than the server has connections.
+test "a hand can log a run while many slow reports are being read" {
+  set_time_limit(120s)
+  with_farm(() => {
+    hal = add_person("hal", "hand").client
+    ponds = List.filled_by(40, n => add_pond("Pond {n}"))
+    set_peer("sql", :slow(1s))
+    statuses = tasks.map_index(17, i => {
+      if i > 0 { return farmer().get("/reports/season").status() }
+      _ = tasks.sleep(5s)
+      logged = Trip { pond_id: ponds[0], day: "2027-02-20" }.post(hal)
+      set_peer("sql", :ok)
+      logged.status()
+    })
+
+    expect statuses[0] == 201
+    expect statuses[1..].all(status => status == 200)
   })
 }
