@@ -8,14 +8,19 @@ import system
 import server/config
 import server/db { Db }
 import server/http
+import server/slots
 import ./access
 import ./accounts
 import ./database
+import ./outcomes { Facts }
 import ./ponds
 import ./prices
 import ./runs
 import ./loads
 import ./reports
+
+// Only so many requests at once may read runs in bulk, since each holds a connection for seconds.
+claim before db.Tx.all<Facts>(_, _) inside slots.run_when_free { true }
 
 fn add_routes(edit router: http.Router<Text>) {
   accounts.add_routes(edit router)
