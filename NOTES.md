@@ -32,6 +32,7 @@ SPEC.md is a brief, so these were decided without the owner.
 5. I'm never told to run at an interval that has too few recent runs behind it, or that lost money.
 6. A landowner sees nothing of anyone else's ponds, and a hand sees no money.
 7. Every run has a price for its bait, its fuel and its labor on its day.
+8. No number of open reports keeps a hand from logging a run.
 
 ## Other rules
 - A day is a date in Louisiana, from 2000 to 2999. A run or a load can't be dated in the future.
@@ -59,3 +60,6 @@ SPEC.md is a brief, so these were decided without the owner.
   by changing that setting.
 - The farm may have 500 ponds, and a report 10,000 groups. A run may have 100,000 traps and 10,000
   sacks, a quantity may be up to 100,000, and a price up to $1,000.
+- Each copy of the server works out four reports on a season at once, and at most three for one
+  person. The rest wait their turn, and get 503 `busy` after a minute. Lists of unsold runs take
+  turns in the same way, among themselves.

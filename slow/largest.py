@@ -1,15 +1,16 @@
 #!/usr/bin/env python3
 """Runs the largest farm that the limits allow through the built server: 500 ponds, each run every
-day for two seasons. It takes about 90 seconds, and needs psql, the built server in PROGRAM, a free
+day for two seasons. It takes about three minutes, and needs psql, the built server in PROGRAM, a free
 port in PORT and an empty database in DATABASE_URL."""
 import os
 import subprocess
 import sys
 import time
+from concurrent.futures import ThreadPoolExecutor
 
 sys.dont_write_bytecode = True
 sys.path.insert(0, os.path.join(os.path.dirname(__file__), "..", "test"))
-from farm import call, server
+from farm import call, get, server
 
 # Each day's runs go into one load, except the last three days', which are unsold.
 FILL = """
@@ -65,3 +66,16 @@ with server() as process:
 
     groups = timed("GET", "/reports/groups?as_of=2026-08-31")["groups"]
     assert sum(group["totals"]["runs"] for group in groups) == 500 * 365
+
+    # Sixteen people open the season's report at once. All get it, and a run is logged meanwhile.
+    ids = [call("POST", "/accounts", {"name": "Office", "role": "office"})[1]["id"] for _ in range(16)]
+    tokens = [call("POST", f"/accounts/{id}/token")[1]["token"] for id in ids]
+    with ThreadPoolExecutor(len(tokens)) as pool:
+        reports = [pool.submit(get, "/reports/season?as_of=2026-08-31", token) for token in tokens]
+        time.sleep(2)
+        timed("POST", "/runs", {
+            "pond_id": 1, "day": "2026-09-01", "traps": 400, "sacks": 4,
+            "bait": "shad", "bait_pounds": 92, "fuel_gallons": 6, "labor_hours": 2,
+        })
+        assert not any(report.done() for report in reports)
+        assert all(report.result()["total"] == total for report in reports)

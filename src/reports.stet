@@ -13,6 +13,7 @@ import server/verbs { Verbs }
 import ./access { Reader }
 import ./calendar { Day }
 import ./groups { Dimension, Group, Groups }
+import ./long_reads
 import ./outcomes { Facts, Outcome }
 import ./ranking { Standing }
 import ./seasons { Comparison }
@@ -20,12 +21,24 @@ import ./seasons { Comparison }
 pub fn add_routes(edit router: http.Router<Text>) {
   router.read("GET /reports/runs", report_runs)
 
-  // The largest farm's two seasons take about ten seconds to read.
-  router.with(http.Options { time_limit: 2m }, slow => {
-    slow.query("GET /reports/groups", report_groups)
-    slow.query("GET /reports/ponds", report_ponds)
-    slow.query("GET /reports/season", report_season)
+  // These aren't `query` routes, since one of those would take a connection before its turn.
+  router.with(http.Options { time_limit: long_reads.time_limit }, slow => {
+    slow.read("GET /reports/groups", (reader: Reader, period: Period, query: Grouping) => {
+      snapshot_in_turn(tx => report_groups(reader, edit tx, period, query))
+    })
+
+    slow.read("GET /reports/ponds", (reader: Reader, period: Period) => {
+      snapshot_in_turn(tx => report_ponds(reader, edit tx, period))
+    })
+
+    slow.read("GET /reports/season", (reader: Reader, period: Period) => {
+      snapshot_in_turn(tx => report_season(reader, edit tx, period))
+    })
   })
+}
+
+inline fn snapshot_in_turn<R>(report: fn(edit Tx) -> R fails error.Error) -> R {
+  long_reads.in_turn(:report, () => db.snapshot(report))
 }
 
 data OnePond is http.Query { pond_id: Int? = none }

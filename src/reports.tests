@@ -208,3 +208,20 @@ test "a hand can log a run while many slow reports are being read" {
     expect statuses[1..].all(status => status == 200)
   })
 }
+
+test "one person's fourth report is refused once it has waited a minute for its turn" {
+  set_time_limit(120s)
+  with_farm(() => {
+    for n in 0..70 { _ = add_pond("Pond {n}") }
+    set_peer("sql", :slow(1s))
+    replies = tasks.map_index(4, _ => {
+      reply = farmer().get("/reports/ponds")
+      set_peer("sql", :ok)
+      reply
+    })
+
+    expect replies.map(reply => reply.status()).sorted() == [200, 200, 200, 503]
+    expect replies.any(reply => reply.status() == 503 and reply.text_at("code") == "busy")
+    expect farmer().get("/reports/ponds").status() == 200
+  })
+}

@@ -17,7 +17,7 @@ def as_json(value):
 
 def call(method, path, body=None, expect=(200, 201, 204), token=ADMIN_TOKEN):
     """Returns the status and the reply, with its numbers exact."""
-    connection = http.client.HTTPConnection("127.0.0.1", int(os.environ["PORT"]), timeout=60)
+    connection = http.client.HTTPConnection("127.0.0.1", int(os.environ["PORT"]), timeout=130)
     headers = {"authorization": f"Bearer {token}", "content-type": "application/json"}
     text = None if body is None else json.dumps(body, default=as_json, separators=(",", ":"))
     with contextlib.closing(connection):
