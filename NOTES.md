@@ -17,7 +17,18 @@ SPEC.md is a brief, so these were decided without the owner.
 - **When does a season begin?** On September 1, when ponds are flooded. It's named for the year in
   which it ends.
 - **Can a pond be run twice in a day?** A pond has one run a day, so two boats add theirs together.
+  The second hand can't do that, since the run isn't theirs, and a run can't have two baits. The
+  alternative is a run for each boat, counted together for days in the water.
+- **Should a verdict wait for unsold sacks?** It goes by settled runs, and an empty run settles at
+  once. So three empty runs and then three of 20 unsold sacks are `not_paying`, at 0 pounds a trap.
+  And three settled runs that paid give `worth_running`, however badly the half-sold ones are doing.
+  The alternative is to give no verdict until the recent runs are settled.
+- **Is a pond that has stopped catching worth running?** It is while an interval of the last 30 days
+  qualifies, even if its last five runs, at another interval, were empty and the month lost money.
+  The alternative is to require that all its recent runs together covered their costs.
 - **May a landowner see money?** Yes: the same reports as the farmer, for their own ponds alone.
+- **May a pond's new landowner see what it earned before?** Yes: they see all of its history, and the
+  old one sees none. The alternative is to record the dates of each one's ownership.
 - **May a landowner tell how busy the rest of the farm is?** Rule 6 says no, but today they can in one
   way. Ids count up across the farm, so the gaps between their own show about how many other ponds
   and runs were added. Hiding that takes random ids, which every client would notice.
@@ -55,7 +66,7 @@ SPEC.md is a brief, so these were decided without the owner.
 - Ponds are listed by verdict, and then by recent margin for each trap.
 - Water temperature is optional, from 32 to 110 °F, and is grouped in bands such as 60 to 64.
 - February 29 is set against February 28 of the year before.
-- A pond has at most one landowner, who sees all of its history. One who loses it sees none.
+- A pond has at most one landowner.
 - An account's role never changes. ADMIN_TOKEN always signs in as the first farmer, and is only ended
   by changing that setting.
 - The farm may have 500 ponds, and a report 10,000 groups. A run may have 100,000 traps and 10,000
