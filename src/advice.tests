@@ -1,6 +1,8 @@
-import ./samples { date, run }
+import ./samples { date, in_a_row, run }
 
-fn advice_on(runs: [Outcome]) -> Advice { advise(runs, date("2027-03-01")) }
+fn advice_on_dated(runs: [Outcome]) -> Advice { advise(runs, date("2027-03-01")) }
+
+fn advice_on(runs: [Outcome]) -> Advice { advice_on_dated(in_a_row(runs)) }
 
 fn three(margin: Usd, days: DaysInWater?, traps: amounts.Traps = 100) -> List<Outcome> {
   List.filled(3, run(margin, days, traps))
@@ -30,10 +32,10 @@ test "the runs have to cover their costs, taken together" {
 }
 
 test "only settled runs of the last 30 days count" {
-  two = [run(margin: 50), run(margin: 50)]
-  expect advice_on(two + [run(day: "2027-01-31")]).best_days == 2
-  expect advice_on(two + [run(day: "2027-01-30")]).best_days is none
-  expect advice_on(two + [run(day: "2027-03-02")]).best_days is none
+  two = in_a_row([run(margin: 50), run(margin: 50)])
+  expect advice_on_dated(two + [run(day: "2027-01-31")]).best_days == 2
+  expect advice_on_dated(two + [run(day: "2027-01-30")]).best_days is none
+  expect advice_on_dated(two + [run(day: "2027-03-02")]).best_days is none
   expect advice_on(two + [run(unsold_sacks: 1)]).best_days is none
 }
 

@@ -33,3 +33,11 @@ pub fn run(
     margin,
   }
 }
+
+// Gives each run a day of its own, so that the last is on 2027-03-01.
+pub fn in_a_row(runs: [Outcome]) -> List<Outcome> {
+  List.filled_by(runs.size, at => Outcome {
+    ..runs[at],
+    day: date("2027-03-01").plus_days(at + 1 - runs.size) else panic("that's a date"),
+  })
+}
