@@ -1,0 +1,81 @@
+// Verdicts as the farmer is told them. Days are in March 2026, and every run costs $100.
+import keys
+import server/scenarios { Reply }
+import ./amounts { Quantity }
+import ./farm { Trip, add_pond, farmer, sell, with_farm }
+
+with scenarios
+with Keys, KeyChecks = farm.test_keys()
+
+// Each scene has just this pond.
+const pond_id = 1
+
+fn with_pond(scene: fn()) {
+  with_farm(() => {
+    expect add_pond("North") == pond_id
+    scene()
+  })
+}
+
+fn march(day: Int) -> Text { "2026-03-{day.zero_pad(2)}" }
+
+// Returns the run's id.
+fn land(day: Int, sacks: Int) -> Int { Trip { pond_id, day: march(day), sacks }.log() }
+
+// A sack weighs 35 pounds and fetches $35.
+fn sell_sacks(run_id: Int, sacks: Int) {
+  expect sell([(run_id, sacks)], Quantity(35 * sacks), price: 1).status() == 201
+}
+
+fn run_empty(days: [Int]) {
+  for day in days { _ = land(day, 0) }
+}
+
+// Each of these runs pays $40.
+fn run_and_sell(days: [Int]) {
+  for day in days { sell_sacks(land(day, 4), 4) }
+}
+
+fn report(day: Int) -> Reply { farmer().get("/reports/ponds?as_of={march(day)}") }
+
+// The verdict and the best interval.
+fn told(day: Int) -> (Text, Text) {
+  reply = report(day)
+  (reply.text_at("ponds.0.verdict"), reply.json_at("ponds.0.best_interval_days"))
+}
+
+// Each has its days, its runs and its margin.
+fn intervals(day: Int) -> List<Text> {
+  reply = report(day)
+  List.filled_by(reply.int_at("ponds.0.intervals.size"), at => {
+    ["days", "runs", "margin"].map(name => reply.json_at("ponds.0.intervals.{at}.{name}")).join(" ")
+  })
+}
+
+test "a pond that has stopped catching isn't worth running" {
+  with_pond(() => {
+    run_and_sell([1, 3, 5, 7])
+    run_empty([10, 13, 16, 19, 22])
+    expect told(7) == ("worth_running", "2")
+    expect told(22) == ("not_paying", "null")
+    expect intervals(22) == ["2 3 120.00", "3 5 -500.00"]
+  })
+}
+
+test "a pond that has begun to catch is worth running, though its month lost money" {
+  with_pond(() => {
+    run_empty([1, 3, 5, 7])
+    run_and_sell([9, 12, 16])
+    expect told(22) == ("worth_running", "null")
+    expect report(22).json_at("ponds.0.recent.totals.margin") == "-280.00"
+  })
+}
+
+test "breaking even counts as covering the costs, and a cent less doesn't" {
+  breaks_even = each(true, false)
+  with_pond(() => {
+    run_empty([1, 3])
+    _ = sell([(land(5, 9), 9)], if breaks_even { 300 } else { 299.99 }, price: 1)
+    expect told(22) == (if breaks_even { "worth_running" } else { "not_paying" }, "null")
+  })
+}
