@@ -77,11 +77,21 @@ pub spec fn is_verdict_on(verdict: Verdict, best_days: Int?, runs: [Outcome], as
         and 2 * known.size >= lately.size)
 }
 
+// Nobody is sent out to a pond whose latest three runs lost money, whatever it did before them.
+pub spec fn heeds_losses(verdict: Verdict, best_days: Int?, runs: [Outcome], as_of: Date) -> Bool {
+  known = sold_out(of_last_30_days(runs, as_of))
+  every first in known {
+    since = known.filter(run => run.day >= first.day)
+    if since.size == 3 and margin_of(since) < 0 { verdict != :worth_running and best_days is none }
+  }
+}
+
 // `runs` are one pond's, in any order.
 pub fn advise(runs: [Outcome], as_of: Date) -> Advice {
   claim is_supported(result.best_days, runs, as_of)
   claim is_best(result.best_days, runs, as_of)
   claim is_verdict_on(result.verdict, result.best_days, runs, as_of)
+  claim heeds_losses(result.verdict, result.best_days, runs, as_of)
 
   // Each interval that was tried is listed once, from the shortest, with its own runs' totals.
   spec lately = of_last_30_days(runs, as_of)

@@ -278,13 +278,14 @@ def standing(some, as_of):
         intervals.append({"days": days, "runs": len(tried), "margin": margin, "margin_per_trap_day": rounded(pay, 4)})
         if len(tried) >= 3 and margin >= 0:
             paying.append((pay, days))
-    if paying or (len(settled) >= 3 and total(settled, "margin") >= 0):
+    latest = sorted(settled, key=lambda run: run["day"])[-3:]
+    if len(settled) >= 3 and total(latest, "margin") >= 0:
         verdict = "worth_running"
     else:
         verdict = "not_paying" if len(settled) >= max(3, len(recent) / 2) else "too_few_runs"
     return {
-        "verdict": verdict, "best_interval_days": max(paying)[1] if paying else None, "intervals": intervals,
-        "recent": figures(recent), "season": figures(this_season(some, as_of)),
+        "verdict": verdict, "best_interval_days": max(paying)[1] if paying and verdict == "worth_running" else None,
+        "intervals": intervals, "recent": figures(recent), "season": figures(this_season(some, as_of)),
     }
 
 
