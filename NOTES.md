@@ -23,9 +23,6 @@ SPEC.md is a brief, so these were decided without the owner.
   once. So three empty runs and then three of 20 unsold sacks are `not_paying`, at 0 pounds a trap.
   And three settled runs that paid give `worth_running`, however badly the half-sold ones are doing.
   The alternative is to give no verdict until the recent runs are settled.
-- **Is a pond that has stopped catching worth running?** It is while an interval of the last 30 days
-  qualifies, even if its last five runs, at another interval, were empty and the month lost money.
-  The alternative is to require that all its recent runs together covered their costs.
 - **May a landowner see money?** Yes: the same reports as the farmer, for their own ponds alone.
 - **May a pond's new landowner see what it earned before?** Yes: they see all of its history, and the
   old one sees none. The alternative is to record the dates of each one's ownership.
@@ -44,6 +41,8 @@ SPEC.md is a brief, so these were decided without the owner.
 6. A landowner sees nothing of anyone else's ponds, and a hand sees no money.
 7. Every run has a price for its bait, its fuel and its labor on its day.
 8. No number of open reports keeps a hand from logging a run.
+9. I'm never told that a pond is worth running, or given an interval for it, when its latest three
+   settled runs lost money together.
 
 ## Other rules
 - A day is a date in Louisiana, from 2000 to 2999. A run or a load can't be dated in the future.
@@ -60,9 +59,9 @@ SPEC.md is a brief, so these were decided without the owner.
   shows them with all that has been entered since.
 - A pond's first run of a season has no days in the water, and supports no interval.
 - Of two intervals that pay the same, the longer is recommended.
-- A pond is `worth_running` if it has a recommended interval, or if three or more recent settled runs
-  covered their costs together. If they didn't, it's `not_paying`, unless most of its recent runs
-  aren't settled yet. Otherwise it's `too_few_runs`.
+- A pond with three or more recent settled runs is `worth_running` if the latest three covered their
+  costs together. If they didn't, it's `not_paying`, unless most of its recent runs aren't settled
+  yet. Otherwise it's `too_few_runs`. Only a pond that's `worth_running` has a best interval.
 - Ponds are listed by verdict, and then by recent margin for each trap.
 - Water temperature is optional, from 32 to 110 °F, and is grouped in bands such as 60 to 64.
 - February 29 is set against February 28 of the year before.

@@ -53,7 +53,7 @@ pub spec fn is_supported(best_days: Int?, runs: [Outcome], as_of: Date) -> Bool 
 
 // If any interval qualifies, then one is recommended, and none that qualifies pays better. A longer
 // one doesn't even pay as well.
-pub spec fn is_best(best_days: Int?, runs: [Outcome], as_of: Date) -> Bool {
+spec fn is_best(best_days: Int?, runs: [Outcome], as_of: Date) -> Bool {
   opaque
   known = sold_out(of_last_30_days(runs, as_of))
   every days in 1..366 {
@@ -65,16 +65,15 @@ pub spec fn is_best(best_days: Int?, runs: [Outcome], as_of: Date) -> Bool {
   }
 }
 
-// A pond is written off only if enough runs lost money, and most of its runs aren't still unsold.
+// A pond's latest three settled runs decide, but it isn't written off while most of its runs are
+// still unsold. Only a pond that's worth running has an interval.
 pub spec fn is_verdict_on(verdict: Verdict, best_days: Int?, runs: [Outcome], as_of: Date) -> Bool {
   lately = of_last_30_days(runs, as_of)
   known = sold_out(lately)
-  (verdict == :worth_running) == (best_days is not none or shows_profit(known))
-    and (verdict == :not_paying)
-      == (best_days is none
-        and known.size >= 3
-        and margin_of(known) < 0
-        and 2 * known.size >= lately.size)
+  pays = shows_profit(known.sorted_by(run => run.day).last_items(3))
+  (verdict == :worth_running) == pays
+    and (verdict == :not_paying) == (not pays and known.size >= 3 and 2 * known.size >= lately.size)
+    and if verdict == :worth_running { is_best(best_days, runs, as_of) } else { best_days is none }
 }
 
 // Nobody is sent out to a pond whose latest three runs lost money, whatever it did before them.
@@ -89,7 +88,6 @@ pub spec fn heeds_losses(verdict: Verdict, best_days: Int?, runs: [Outcome], as_
 // `runs` are one pond's, in any order.
 pub fn advise(runs: [Outcome], as_of: Date) -> Advice {
   claim is_supported(result.best_days, runs, as_of)
-  claim is_best(result.best_days, runs, as_of)
   claim is_verdict_on(result.verdict, result.best_days, runs, as_of)
   claim heeds_losses(result.verdict, result.best_days, runs, as_of)
 
@@ -110,7 +108,8 @@ pub fn advise(runs: [Outcome], as_of: Date) -> Advice {
   recent = runs.filter(run => is_recent(run, as_of))
   settled = recent.filter(run => run.is_settled())
   prove recent == lately and settled == known
-  best_days = best_interval(settled)
+  verdict = verdict_on(settled, recent.size - settled.size)
+  best_days = if verdict == :worth_running { best_interval(settled) } else { none }
   tried = Set.of(settled.filter_map(run => run.days_in_water)).keys().sorted()
   intervals = tried.map(days => interval_of(settled, days))
   prove every run in settled {
@@ -118,21 +117,13 @@ pub fn advise(runs: [Outcome], as_of: Date) -> Advice {
   }
 
   prove every i, days in tried { intervals[i].days == days }
-  Advice {
-    // A pond that loses money when it's run every day may still pay at a longer interval.
-    verdict: if best_days is none {
-      verdict_on(settled, recent.size - settled.size)
-    } else {
-      :worth_running
-    },
-    best_days,
-    intervals,
-  }
+  Advice { verdict, best_days, intervals }
 }
 
 fn verdict_on(settled: [Outcome], unsettled_runs: Int) -> Verdict {
   if settled.size < enough_runs { return :too_few_runs }
-  if settled.sum(run => run.margin.units) >= 0 { return :worth_running }
+  by_day = settled.sorted_by(run => run.day)
+  if by_day.last_items(enough_runs).sum(run => run.margin.units) >= 0 { return :worth_running }
 
   // A run that caught nothing is settled at once, while a good one waits for its load. So when the
   // office is behind, the settled runs make a pond look worse than it is.

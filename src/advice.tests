@@ -49,6 +49,18 @@ test "a pond can pay with no interval to recommend, or pay at just one interval"
   expect rushed.verdict == :worth_running and rushed.best_days == 4
 }
 
+test "a pond whose latest runs lost money has no best interval, but lists one that paid" {
+  rushed = advice_on(three(200, 4) + three(-1, 1))
+  expect rushed.verdict == :not_paying and rushed.best_days is none
+  expect rushed.intervals.map(interval => (interval.days, interval.margin)) == [(1, -3), (4, 600)]
+}
+
+test "the latest runs go by their days, and not by the order that they were read in" {
+  expect advice_on_dated(in_a_row(three(200, 2) + three(-1, 2)).reversed()).verdict == :not_paying
+  expect advice_on_dated(in_a_row(three(-200, 2) + three(1, 2)).reversed()).verdict
+    == :worth_running
+}
+
 test "a pond isn't written off for its empty runs while most of its catch waits to be sold" {
   empty = List.filled(3, run(margin: -100, sacks: 0, pounds: 0))
   waiting = run(margin: -100, unsold_sacks: 4, pounds: 0)
