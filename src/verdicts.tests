@@ -79,3 +79,26 @@ test "breaking even counts as covering the costs, and a cent less doesn't" {
     expect told(22) == (if breaks_even { "worth_running" } else { "not_paying" }, "null")
   })
 }
+
+test "empty runs don't write a pond off while most of its catch is unsold" {
+  with_pond(() => {
+    run_empty([1, 3, 5])
+    waiting = [7, 9, 11].map(day => land(day, 20))
+    expect told(22) == ("too_few_runs", "null")
+    sell_sacks(waiting[0], 20)
+    expect told(22) == ("too_few_runs", "null")
+    sell_sacks(waiting[1], 20)
+    expect told(22) == ("worth_running", "2")
+    expect intervals(22) == ["2 4 1000.00"]
+  })
+}
+
+test "good runs don't make a pond worth running while most of its catch is unsold" {
+  with_pond(() => {
+    run_and_sell([1, 3, 5, 7])
+    for day in [9, 11, 13, 15, 17] { sell_sacks(land(day, 2), 1) }
+    expect told(15) == ("worth_running", "2")  // Just half are unsettled.
+    expect told(17) == ("too_few_runs", "null")
+    expect intervals(17) == ["2 3 120.00"]
+  })
+}
