@@ -85,11 +85,25 @@ pub spec fn heeds_losses(verdict: Verdict, best_days: Int?, runs: [Outcome], as_
   }
 }
 
+// Nobody is told anything of a pond while more of its catches are waiting than have been sold.
+pub spec fn waits_for_sales(
+  verdict: Verdict,
+  best_days: Int?,
+  runs: [Outcome],
+  as_of: Date,
+) -> Bool {
+  lately = of_last_30_days(runs, as_of)
+  waiting = lately.count(run => run.sacks > 0 and run.unsold_sacks > 0)
+  sold = lately.count(run => run.sacks > 0 and run.unsold_sacks == 0)
+  if waiting > sold { verdict == :too_few_runs and best_days is none }
+}
+
 // `runs` are one pond's, in any order.
 pub fn advise(runs: [Outcome], as_of: Date) -> Advice {
   claim is_supported(result.best_days, runs, as_of)
   claim is_verdict_on(result.verdict, result.best_days, runs, as_of)
   claim heeds_losses(result.verdict, result.best_days, runs, as_of)
+  claim waits_for_sales(result.verdict, result.best_days, runs, as_of)
 
   // Each interval that was tried is listed once, from the shortest, with its own runs' totals.
   spec lately = of_last_30_days(runs, as_of)

@@ -94,10 +94,10 @@ def draw_load(parts):
     }
 
 
-def sell_most():
+def sell_until(runs_left):
     for _ in range(400):
         left = [run_id for run_id in runs if unsold(run_id)]
-        if len(left) < 20:
+        if len(left) < runs_left:
             return
         load = draw_load([
             {"run_id": run_id, "sacks": rng.choice([1, unsold(run_id), unsold(run_id)])}
@@ -279,10 +279,11 @@ def standing(some, as_of):
         if len(tried) >= 3 and margin >= 0:
             paying.append((pay, days))
     latest = sorted(settled, key=lambda run: run["day"])[-3:]
-    if len(settled) >= 3 and total(latest, "margin") >= 0:
-        verdict = "worth_running"
+    caught = [run for run in recent if run["sacks"]]
+    if len(settled) < 3 or len([run for run in caught if run["unsold_sacks"]]) > len(caught) / 2:
+        verdict = "too_few_runs"
     else:
-        verdict = "not_paying" if len(settled) >= max(3, len(recent) / 2) else "too_few_runs"
+        verdict = "worth_running" if total(latest, "margin") >= 0 else "not_paying"
     return {
         "verdict": verdict, "best_interval_days": max(paying)[1] if paying and verdict == "worth_running" else None,
         "intervals": intervals, "recent": figures(recent), "season": figures(this_season(some, as_of)),
@@ -401,7 +402,10 @@ with server():
     # These stretches cross the start of a season, where mistakes are likeliest.
     log_runs(date(2025, 8, 1))
     log_runs(date(2026, 8, 1))
-    sell_most()
+    # First the office is behind with its loads, and then it catches up.
+    sell_until(len(runs) / 2)
+    check_everything()
+    sell_until(20)
     for day in [date(2025, 9, 10), date(2026, 8, 20), date(2026, 9, 15)]:
         set_prices(day)
     for run_id in [run_id for run_id in runs if unsold(run_id) == runs[run_id]["sacks"]][::4]:
