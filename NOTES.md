@@ -19,10 +19,6 @@ SPEC.md is a brief, so these were decided without the owner.
 - **Can a pond be run twice in a day?** A pond has one run a day, so two boats add theirs together.
   The second hand can't do that, since the run isn't theirs, and a run can't have two baits. The
   alternative is a run for each boat, counted together for days in the water.
-- **Should a verdict wait for unsold sacks?** It goes by settled runs, and an empty run settles at
-  once. So three empty runs and then three of 20 unsold sacks are `not_paying`, at 0 pounds a trap.
-  And three settled runs that paid give `worth_running`, however badly the half-sold ones are doing.
-  The alternative is to give no verdict until the recent runs are settled.
 - **May a landowner see money?** Yes: the same reports as the farmer, for their own ponds alone.
 - **May a pond's new landowner see what it earned before?** Yes: they see all of its history, and the
   old one sees none. The alternative is to record the dates of each one's ownership.
@@ -42,7 +38,7 @@ SPEC.md is a brief, so these were decided without the owner.
 7. Every run has a price for its bait, its fuel and its labor on its day.
 8. No number of open reports keeps a hand from logging a run.
 9. I'm never told that a pond is worth running, or given an interval for it, when its latest three
-   settled runs lost money together.
+   settled runs lost money together, or when most of its recent runs with a catch are unsettled.
 
 ## Other rules
 - A day is a date in Louisiana, from 2000 to 2999. A run or a load can't be dated in the future.
@@ -59,9 +55,10 @@ SPEC.md is a brief, so these were decided without the owner.
   shows them with all that has been entered since.
 - A pond's first run of a season has no days in the water, and supports no interval.
 - Of two intervals that pay the same, the longer is recommended.
-- A pond with three or more recent settled runs is `worth_running` if the latest three covered their
-  costs together. If they didn't, it's `not_paying`, unless most of its recent runs aren't settled
-  yet. Otherwise it's `too_few_runs`. Only a pond that's `worth_running` has a best interval.
+- A pond is `too_few_runs` if it has fewer than three recent settled runs, or if more than half of
+  its recent runs that landed any sacks are unsettled. Otherwise it's `worth_running` if its latest
+  three settled runs covered their costs together, and `not_paying` if they didn't. Only a pond
+  that's `worth_running` has a best interval.
 - Ponds are listed by verdict, and then by recent margin for each trap.
 - Water temperature is optional, from 32 to 110 °F, and is grouped in bands such as 60 to 64.
 - February 29 is set against February 28 of the year before.

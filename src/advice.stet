@@ -65,14 +65,15 @@ spec fn is_best(best_days: Int?, runs: [Outcome], as_of: Date) -> Bool {
   }
 }
 
-// A pond's latest three settled runs decide, but it isn't written off while most of its runs are
-// still unsold. Only a pond that's worth running has an interval.
+// There's no verdict without three settled runs, or while more than half of the runs with a catch
+// are unsettled. Otherwise the latest three decide. Only a pond that pays has a best interval.
 pub spec fn is_verdict_on(verdict: Verdict, best_days: Int?, runs: [Outcome], as_of: Date) -> Bool {
   lately = of_last_30_days(runs, as_of)
-  known = sold_out(lately)
+  (known, caught) = (sold_out(lately), lately.filter(run => run.sacks > 0))
+  can_tell = known.size >= 3 and 2 * caught.count(run => run.unsold_sacks > 0) <= caught.size
   pays = shows_profit(known.sorted_by(run => run.day).last_items(3))
-  (verdict == :worth_running) == pays
-    and (verdict == :not_paying) == (not pays and known.size >= 3 and 2 * known.size >= lately.size)
+  (verdict == :worth_running) == (can_tell and pays)
+    and (verdict == :not_paying) == (can_tell and not pays)
     and if verdict == :worth_running { is_best(best_days, runs, as_of) } else { best_days is none }
 }
 
@@ -122,7 +123,7 @@ pub fn advise(runs: [Outcome], as_of: Date) -> Advice {
   recent = runs.filter(run => is_recent(run, as_of))
   settled = recent.filter(run => run.is_settled())
   prove recent == lately and settled == known
-  verdict = verdict_on(settled, recent.size - settled.size)
+  verdict = verdict_on(recent, settled)
   best_days = if verdict == :worth_running { best_interval(settled) } else { none }
   tried = Set.of(settled.filter_map(run => run.days_in_water)).keys().sorted()
   intervals = tried.map(days => interval_of(settled, days))
@@ -134,14 +135,16 @@ pub fn advise(runs: [Outcome], as_of: Date) -> Advice {
   Advice { verdict, best_days, intervals }
 }
 
-fn verdict_on(settled: [Outcome], unsettled_runs: Int) -> Verdict {
-  if settled.size < enough_runs { return :too_few_runs }
-  by_day = settled.sorted_by(run => run.day)
-  if by_day.last_items(enough_runs).sum(run => run.margin.units) >= 0 { return :worth_running }
+fn verdict_on(recent: [Outcome], settled: [Outcome]) -> Verdict {
+  // A run that caught nothing is settled at once, so it says nothing of how far behind the office
+  // is.
+  caught = recent.filter(run => run.sacks > 0)
+  is_mostly_unsold = 2 * caught.count(run => not run.is_settled()) > caught.size
+  if settled.size < enough_runs or is_mostly_unsold { return :too_few_runs }
 
-  // A run that caught nothing is settled at once, while a good one waits for its load. So when the
-  // office is behind, the settled runs make a pond look worse than it is.
-  if unsettled_runs > settled.size { :too_few_runs } else { :not_paying }
+  by_day = settled.sorted_by(run => run.day)
+  margin = by_day.last_items(enough_runs).sum(run => run.margin.units)
+  if margin >= 0 { :worth_running } else { :not_paying }
 }
 
 // Of two that pay the same, the longer wins, since it takes fewer trips.

@@ -65,5 +65,18 @@ test "a pond isn't written off for its empty runs while most of its catch waits 
   empty = List.filled(3, run(margin: -100, sacks: 0, pounds: 0))
   waiting = run(margin: -100, unsold_sacks: 4, pounds: 0)
   expect advice_on(empty + List.filled(4, waiting)).verdict == :too_few_runs
-  expect advice_on(empty + List.filled(3, waiting)).verdict == :not_paying
+  expect advice_on(empty + List.filled(3, waiting)).verdict == :too_few_runs
+  expect advice_on(empty + [waiting]).verdict == :too_few_runs
+  expect advice_on(empty + [waiting, run(margin: 40)]).verdict == :not_paying
+  expect advice_on(empty).verdict == :not_paying
+}
+
+test "unsold runs that are no longer recent don't hold up a verdict" {
+  paid = in_a_row(three(40, 2))
+  waiting = ["2027-01-31", "2027-02-01", "2027-02-02", "2027-02-03"].map(day => {
+    run(unsold_sacks: 1, day: day)
+  })
+
+  expect advise(waiting + paid, date("2027-03-01")).verdict == :too_few_runs
+  expect advise(waiting + paid, date("2027-03-02")).verdict == :worth_running
 }
