@@ -1,32 +1,7 @@
 # Notes
 
 ## Open questions
-SPEC.md is a brief, so these were decided without the owner.
-
-- **How many runs are "enough", and how recent?** Three at the same interval, in the last 30 days.
-- **Does each run have to cover its costs?** No: the runs at an interval have to, taken together.
-  Breaking even counts.
-- **What does "best-paying" compare?** Margin for each trap and day in the water. Margin for each
-  run would favor long waits, which earn more on a trip but leave room for fewer trips.
-- **Is "days in the water" the same as "days since the last run"?** It's taken to be, and not the
-  days since the pond was flooded.
-- **Where do fuel, labor and water temperature come from?** The hand logs gallons, hours and degrees
-  with the run, and the office enters what bait, fuel and labor cost from a given day on.
-- **Does fuel count against a pond?** The brief says both "after bait and labor" and "bait, fuel and
-  labor". All three count.
-- **When does a season begin?** On September 1, when ponds are flooded. It's named for the year in
-  which it ends.
-- **Can a pond be run twice in a day?** A pond has one run a day, so two boats add theirs together.
-  The second hand can't do that, since the run isn't theirs, and a run can't have two baits. The
-  alternative is a run for each boat, counted together for days in the water.
-- **May a landowner see money?** Yes: the same reports as the farmer, for their own ponds alone.
-- **May a pond's new landowner see what it earned before?** Yes: they see all of its history, and the
-  old one sees none. The alternative is to record the dates of each one's ownership.
-- **May a landowner tell how busy the rest of the farm is?** Rule 6 says no, but today they can in one
-  way. Ids count up across the farm, so the gaps between their own show about how many other ponds
-  and runs were added. Hiding that takes random ids, which every client would notice.
-- **May a landowner learn from a mixed load?** Sharing by sacks means that their share shows what the
-  load's average sack weighed and fetched, and other ponds' sacks are part of that average.
+None.
 
 ## Rules that must always hold
 1. Every pound and every cent of a load goes to one run, once, in proportion to its sacks.
@@ -34,14 +9,23 @@ SPEC.md is a brief, so these were decided without the owner.
 3. A catch rate is total catch over total traps emptied, and never an average of runs' rates.
 4. A margin is what the catch sold for, less all of its bait, fuel and labor.
 5. I'm never told to run at an interval that has too few recent runs behind it, or that lost money.
-6. A landowner sees nothing of anyone else's ponds, and a hand sees no money.
+6. A landowner sees nothing of anyone else's ponds, and a hand sees no money. The only exceptions
+   are that ids count up across the farm, and that a landowner's share of a mixed load shows what its
+   average sack weighed and fetched.
 7. Every run has a price for its bait, its fuel and its labor on its day.
 8. No number of open reports keeps a hand from logging a run.
 9. I'm never told that a pond is worth running, or given an interval for it, when its latest three
    settled runs lost money together, or when most of its recent runs with a catch are unsettled.
+10. Several boats on one day never count as more than one run toward the three that a verdict or an
+    interval needs.
 
 ## Other rules
 - A day is a date in Louisiana, from 2000 to 2999. A run or a load can't be dated in the future.
+- A season begins on September 1, and is named for the year in which it ends.
+- A hand logs gallons, hours and degrees with a run, and the office enters what bait, fuel and labor
+  cost from a given day on.
+- A run's `boat` is from 1 to 20. It's 1 if it's left out, or if the run was stored without one. A
+  pond has one run a day for each boat, and another gets 409. Each is corrected and sold by itself.
 - A run is refused until its bait, fuel and labor all have a price on its day, and a price can't be
   removed if that would leave a run without one. Changing a past price changes those runs' costs.
 - A bait's name has up to 40 lower-case letters, digits and hyphens.
@@ -53,8 +37,14 @@ SPEC.md is a brief, so these were decided without the owner.
 - Sacks that die or are given away are entered as a load at a price of 0, so that their run settles.
 - Revenue counts on the day of the run, and not of the sale. So `as_of` picks runs by their day, and
   shows them with all that has been entered since.
-- A pond's first run of a season has no days in the water, and supports no interval.
-- Of two intervals that pay the same, the longer is recommended.
+- Days in the water count from the pond's last earlier day with a run that season, by any boat. So
+  the runs of its first day have none, and support no interval.
+- Totals, rates and groups count each boat's run. For verdicts and intervals, a pond's runs of one
+  day are added together and count as one run, which is settled once all of them are.
+- A run is recent if it's from the last 30 days. An interval needs three recent settled runs, which
+  covered their costs together. Breaking even counts, for a verdict too.
+- The best interval has the most margin for each trap and day in the water. Of two that pay the same,
+  the longer is recommended.
 - A pond is `too_few_runs` if it has fewer than three recent settled runs, or if more than half of
   its recent runs that landed any sacks are unsettled. Otherwise it's `worth_running` if its latest
   three settled runs covered their costs together, and `not_paying` if they didn't. Only a pond
@@ -62,7 +52,8 @@ SPEC.md is a brief, so these were decided without the owner.
 - Ponds are listed by verdict, and then by recent margin for each trap.
 - Water temperature is optional, from 32 to 110 °F, and is grouped in bands such as 60 to 64.
 - February 29 is set against February 28 of the year before.
-- A pond has at most one landowner.
+- A pond has at most one landowner, who gets the same reports as the farmer, money included, for their
+  own ponds. A new landowner sees all of the pond's history, and the old one sees none.
 - An account's role never changes. ADMIN_TOKEN always signs in as the first farmer, and is only ended
   by changing that setting.
 - The farm may have 500 ponds, and a report 10,000 groups. A run may have 100,000 traps and 10,000
