@@ -1,10 +1,12 @@
 // Whether a pond is worth running again, and how many days to leave its traps in between.
+// Here a run is a Workday, so that several boats on one day count once.
 part advice_proofs
 
 import json { Json }
 import time { Date }
 import ./amounts { Usd }
 import ./outcomes { DaysInWater, Outcome }
+import ./workdays { Workday }
 
 pub const recent_days = 30
 const enough_runs = 3
@@ -28,34 +30,32 @@ pub spec fn of_last_30_days(runs: [Outcome], as_of: Date) -> [Outcome] {
   runs.filter(run => as_of.day_number() - 30 < run.day.day_number() <= as_of.day_number())
 }
 
-spec fn sold_out(runs: [Outcome]) -> [Outcome] { runs.filter(run => run.unsold_sacks == 0) }
+spec fn sold_out(runs: [Workday]) -> [Workday] { runs.filter(run => run.is_settled) }
 
-spec fn at_interval(runs: [Outcome], days: Int) -> [Outcome] {
+spec fn at_interval(runs: [Workday], days: Int) -> [Workday] {
   runs.filter(run => run.days_in_water == some(days))
 }
 
-spec fn margin_of(runs: [Outcome]) -> Int { runs.sum(run => run.margin.units) }
-spec fn traps_of(runs: [Outcome]) -> Int { runs.sum(run => run.traps) }
-spec fn shows_profit(runs: [Outcome]) -> Bool { runs.size >= 3 and margin_of(runs) >= 0 }
+spec fn margin_of(runs: [Workday]) -> Int { runs.sum(run => run.margin.units) }
+spec fn traps_of(runs: [Workday]) -> Int { runs.sum(run => run.traps) }
+spec fn shows_profit(runs: [Workday]) -> Bool { runs.size >= 3 and margin_of(runs) >= 0 }
 
 // Whether `days` earned no more for each trap and day than `best` did.
-spec fn pays_no_more(runs: [Outcome], days: Int, best: Int) -> Bool {
+spec fn pays_no_more(runs: [Workday], days: Int, best: Int) -> Bool {
   (these, those) = (at_interval(runs, days), at_interval(runs, best))
   margin_of(these) * (traps_of(those) * best) <= margin_of(those) * (traps_of(these) * days)
 }
 
 // Nobody is sent out at an interval that too few runs support, or that lost money.
-pub spec fn is_supported(best_days: Int?, runs: [Outcome], as_of: Date) -> Bool {
-  if best_days is some(best) {
-    shows_profit(at_interval(sold_out(of_last_30_days(runs, as_of)), best))
-  }
+spec fn is_supported(best_days: Int?, lately: [Workday]) -> Bool {
+  if best_days is some(best) { shows_profit(at_interval(sold_out(lately), best)) }
 }
 
 // If any interval qualifies, then one is recommended, and none that qualifies pays better. A longer
 // one doesn't even pay as well.
-spec fn is_best(best_days: Int?, runs: [Outcome], as_of: Date) -> Bool {
+spec fn is_best(best_days: Int?, lately: [Workday]) -> Bool {
   opaque
-  known = sold_out(of_last_30_days(runs, as_of))
+  known = sold_out(lately)
   every days in 1..366 {
     if shows_profit(at_interval(known, days)) {
       best_days is some(best)
@@ -67,19 +67,18 @@ spec fn is_best(best_days: Int?, runs: [Outcome], as_of: Date) -> Bool {
 
 // There's no verdict without three settled runs, or while more than half of the runs with a catch
 // are unsettled. Otherwise the latest three decide. Only a pond that pays has a best interval.
-pub spec fn is_verdict_on(verdict: Verdict, best_days: Int?, runs: [Outcome], as_of: Date) -> Bool {
-  lately = of_last_30_days(runs, as_of)
+spec fn is_verdict_on(verdict: Verdict, best_days: Int?, lately: [Workday]) -> Bool {
   (known, caught) = (sold_out(lately), lately.filter(run => run.sacks > 0))
-  can_tell = known.size >= 3 and 2 * caught.count(run => run.unsold_sacks > 0) <= caught.size
-  pays = shows_profit(known.sorted_by(run => run.day).last_items(3))
+  can_tell = known.size >= 3 and 2 * caught.count(run => not run.is_settled) <= caught.size
+  pays = shows_profit(known.last_items(3))
   (verdict == :worth_running) == (can_tell and pays)
     and (verdict == :not_paying) == (can_tell and not pays)
-    and if verdict == :worth_running { is_best(best_days, runs, as_of) } else { best_days is none }
+    and if verdict == :worth_running { is_best(best_days, lately) } else { best_days is none }
 }
 
 // Nobody is sent out to a pond whose latest three runs lost money, whatever it did before them.
-pub spec fn heeds_losses(verdict: Verdict, best_days: Int?, runs: [Outcome], as_of: Date) -> Bool {
-  known = sold_out(of_last_30_days(runs, as_of))
+spec fn heeds_losses(verdict: Verdict, best_days: Int?, lately: [Workday]) -> Bool {
+  known = sold_out(lately)
   every first in known {
     since = known.filter(run => run.day >= first.day)
     if since.size == 3 and margin_of(since) < 0 { verdict != :worth_running and best_days is none }
@@ -87,28 +86,44 @@ pub spec fn heeds_losses(verdict: Verdict, best_days: Int?, runs: [Outcome], as_
 }
 
 // Nobody is told anything of a pond while more of its catches are waiting than have been sold.
-pub spec fn waits_for_sales(
-  verdict: Verdict,
-  best_days: Int?,
-  runs: [Outcome],
-  as_of: Date,
-) -> Bool {
-  lately = of_last_30_days(runs, as_of)
-  waiting = lately.count(run => run.sacks > 0 and run.unsold_sacks > 0)
-  sold = lately.count(run => run.sacks > 0 and run.unsold_sacks == 0)
+spec fn waits_for_sales(verdict: Verdict, best_days: Int?, lately: [Workday]) -> Bool {
+  waiting = lately.count(run => run.sacks > 0 and not run.is_settled)
+  sold = lately.count(run => run.sacks > 0 and run.is_settled)
   if waiting > sold { verdict == :too_few_runs and best_days is none }
+}
+
+// However many boats went out, a verdict or an interval has three different days behind it.
+spec fn rests_on_three_days(verdict: Verdict, best_days: Int?, runs: [Outcome]) -> Bool {
+  (verdict == :too_few_runs or has_three_days(runs))
+    and (best_days is none or has_three_days(runs.filter(run => run.days_in_water == best_days)))
+}
+
+spec fn has_three_days(runs: [Outcome]) -> Bool {
+  any first in runs {
+    any second in runs {
+      any third in runs { first.day < second.day < third.day }
+    }
+  }
+}
+
+pub spec fn is_advice_on(verdict: Verdict, best_days: Int?, runs: [Outcome], as_of: Date) -> Bool {
+  opaque
+  by_boat = of_last_30_days(runs, as_of)
+  if not (workdays.of(by_boat) returns _) { return false }
+  lately = workdays.of(by_boat)
+  is_supported(best_days, lately)
+    and is_verdict_on(verdict, best_days, lately)
+    and heeds_losses(verdict, best_days, lately)
+    and waits_for_sales(verdict, best_days, lately)
+    and rests_on_three_days(verdict, best_days, by_boat)
 }
 
 // `runs` are one pond's, in any order.
 pub fn advise(runs: [Outcome], as_of: Date) -> Advice {
-  claim is_supported(result.best_days, runs, as_of)
-  claim is_verdict_on(result.verdict, result.best_days, runs, as_of)
-  claim heeds_losses(result.verdict, result.best_days, runs, as_of)
-  claim waits_for_sales(result.verdict, result.best_days, runs, as_of)
+  claim is_advice_on(result.verdict, result.best_days, runs, as_of)
 
   // Each interval that was tried is listed once, from the shortest, with its own runs' totals.
-  spec lately = of_last_30_days(runs, as_of)
-  spec known = sold_out(lately)
+  spec known = sold_out(workdays.of(of_last_30_days(runs, as_of)))
   claim every interval in result.intervals { interval.runs > 0 and describes(interval, known) }
   claim every run in known {
     if run.days_in_water is some(days) {
@@ -120,9 +135,9 @@ pub fn advise(runs: [Outcome], as_of: Date) -> Advice {
     result.intervals[i - 1].days < result.intervals[i].days
   }
 
-  recent = runs.filter(run => is_recent(run, as_of))
-  settled = recent.filter(run => run.is_settled())
-  prove recent == lately and settled == known
+  recent = workdays.of(runs.filter(run => is_recent(run, as_of)))
+  settled = recent.filter(run => run.is_settled)
+  prove settled == known
   verdict = verdict_on(recent, settled)
   best_days = if verdict == :worth_running { best_interval(settled) } else { none }
   tried = Set.of(settled.filter_map(run => run.days_in_water)).keys().sorted()
@@ -135,20 +150,19 @@ pub fn advise(runs: [Outcome], as_of: Date) -> Advice {
   Advice { verdict, best_days, intervals }
 }
 
-fn verdict_on(recent: [Outcome], settled: [Outcome]) -> Verdict {
+fn verdict_on(recent: [Workday], settled: [Workday]) -> Verdict {
   // A run that caught nothing is settled at once, so it says nothing of how far behind the office
   // is.
   caught = recent.filter(run => run.sacks > 0)
-  is_mostly_unsold = 2 * caught.count(run => not run.is_settled()) > caught.size
+  is_mostly_unsold = 2 * caught.count(run => not run.is_settled) > caught.size
   if settled.size < enough_runs or is_mostly_unsold { return :too_few_runs }
 
-  by_day = settled.sorted_by(run => run.day)
-  margin = by_day.last_items(enough_runs).sum(run => run.margin.units)
+  margin = settled.last_items(enough_runs).sum(run => run.margin.units)
   if margin >= 0 { :worth_running } else { :not_paying }
 }
 
 // Of two that pay the same, the longer wins, since it takes fewer trips.
-fn best_interval(settled: [Outcome]) -> DaysInWater? {
+fn best_interval(settled: [Workday]) -> DaysInWater? {
   claim if result is some(best) { shows_profit(at_interval(settled, best)) }
   claim every days in 1..366 {
     if shows_profit(at_interval(settled, days)) {
@@ -187,14 +201,14 @@ fn best_interval(settled: [Outcome]) -> DaysInWater? {
   best?.days
 }
 
-spec fn describes(interval: Interval, settled: [Outcome]) -> Bool {
+spec fn describes(interval: Interval, settled: [Workday]) -> Bool {
   runs = at_interval(settled, interval.days)
   interval.runs == runs.size
     and interval.traps == traps_of(runs)
     and interval.margin.units == margin_of(runs)
 }
 
-fn interval_of(settled: [Outcome], days: DaysInWater) -> Interval {
+fn interval_of(settled: [Workday], days: DaysInWater) -> Interval {
   claim result.days == days and describes(result, settled)
 
   runs = settled.filter(run => run.days_in_water == some(days))

@@ -80,3 +80,24 @@ test "unsold runs that are no longer recent don't hold up a verdict" {
   expect advise(waiting + paid, date("2027-03-01")).verdict == :too_few_runs
   expect advise(waiting + paid, date("2027-03-02")).verdict == :worth_running
 }
+
+test "twenty boats on each of two days aren't enough for a verdict or an interval" {
+  two_days = in_a_row([run(margin: 40), run(margin: 40)]).flat_map(each => List.filled(20, each))
+  expect advice_on_dated(two_days) == Advice {
+    verdict: :too_few_runs,
+    best_days: none,
+    intervals: [Interval { days: 2, runs: 2, traps: 4_000, margin: 1_600 }],
+  }
+}
+
+test "the latest three runs are three days, with all of their boats" {
+  days = in_a_row([run(margin: -500), run(margin: 40), run(margin: 40)])
+  expect advice_on_dated(days + three(40, 2)).verdict == :not_paying
+  expect advice_on_dated(days + three(140, 2)).verdict == :worth_running
+}
+
+test "many boats' unsold catch on one day is one unsettled run" {
+  days = in_a_row(three(40, 2) + [run(margin: 40)])
+  advice = advice_on_dated(days + List.filled(19, run(unsold_sacks: 4)))
+  expect advice.verdict == :worth_running and advice.intervals[0].runs == 3
+}

@@ -1,7 +1,7 @@
 // Why the interval that's left leading has beaten every other.
 part of advice
 
-proof fn pay_is_transitive(runs: [Outcome], low: Int, middle: Int, high: Int) {
+proof fn pay_is_transitive(runs: [Workday], low: Int, middle: Int, high: Int) {
   require low >= 1, middle >= 1, high >= 1, at_interval(runs, middle).size > 0
   claim if pays_no_more(runs, low, middle) and pays_no_more(runs, middle, high) {
     pays_no_more(runs, low, high)

@@ -37,10 +37,7 @@ pub fn first_day(as_of: Date) -> Date {
 
 pub spec fn is_standing_of(pond: Standing, runs: [Outcome], as_of: Date) -> Bool {
   opaque
-  advice.is_supported(pond.best_interval_days, runs, as_of)
-    and advice.is_verdict_on(pond.verdict, pond.best_interval_days, runs, as_of)
-    and advice.heeds_losses(pond.verdict, pond.best_interval_days, runs, as_of)
-    and advice.waits_for_sales(pond.verdict, pond.best_interval_days, runs, as_of)
+  advice.is_advice_on(pond.verdict, pond.best_interval_days, runs, as_of)
     and figures.are_figures_of(pond.recent, advice.of_last_30_days(runs, as_of))
     and figures.are_figures_of(pond.season, seasons.this_season_so_far(runs, as_of))
 }
