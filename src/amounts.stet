@@ -3,6 +3,7 @@
 pub type Usd = Decimal(2)
 pub type Pounds = Decimal(2)
 
+pub type Boat = Int where 1 <= it <= 20
 pub type Traps = Int where 1 <= it <= 100_000
 pub type Sacks = Int where 0 <= it <= 10_000
 pub type Fahrenheit = Int where 32 <= it <= 110

@@ -148,5 +148,15 @@ pub Migrations is db.Schema {
     db_rules.on_update("changed_run_has_prices", "run", run_has_prices),
     db_rules.on_update("changed_price_is_covered", "price", old_price_is_covered),
     db_rules.on_delete("removed_price_is_covered", "price", old_price_is_covered),
+    // An older build would count each boat toward a verdict, and couldn't log a run.
+    db.step(
+      "add_run_boat",
+      """
+        alter table run
+          add column boat integer not null default 1 check (boat between 1 and 20),
+          drop constraint one_run_a_day,
+          add constraint one_run_a_day unique (pond_id, day, boat)
+        """,
+    ).block_rollback(),
   ]
 }

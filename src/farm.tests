@@ -58,6 +58,7 @@ pub fn with_farm(scene: fn()) {
 pub data Trip is Json {
   pond_id: Int,
   day: Text,
+  boat: Int? = none,
   traps: Int = 400,
   sacks: Int = 4,
   bait: Text = "shad",

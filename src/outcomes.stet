@@ -2,7 +2,7 @@
 import json { Json }
 import sql { Row }
 import time { Date }
-import ./amounts { Fahrenheit, Pounds, Quantity, Sacks, Traps, UnitPrice, Usd, cost_of }
+import ./amounts { Boat, Fahrenheit, Pounds, Quantity, Sacks, Traps, UnitPrice, Usd, cost_of }
 import ./calendar
 
 // All that's recorded about a run, with the prices that held on its day.
@@ -10,7 +10,8 @@ pub data Facts is Row {
   id: Int,
   pond_id: Int,
   day: Date,
-  previous_day: Date?,  // when its pond was last run before that
+  boat: Boat,
+  previous_day: Date?,  // when its pond was last run before that day, by any boat
   bait: Text,
   water_f: Fahrenheit?,
   traps: Traps,
@@ -33,6 +34,7 @@ pub data Outcome {
   run_id: Int,
   pond_id: Int,
   day: Date,
+  boat: Boat,
   bait: Text,
   water_f: Fahrenheit?,
   days_in_water: DaysInWater?,
@@ -52,7 +54,7 @@ pub Outcome is Json { writes_null = true }
 pub fn outcome_of(run: Facts) -> Outcome {
   // What was logged and sold comes through unchanged.
   claim result.run_id == run.id and result.pond_id == run.pond_id and result.day == run.day
-  claim result.bait == run.bait and result.water_f == run.water_f
+  claim result.boat == run.boat and result.bait == run.bait and result.water_f == run.water_f
   claim result.traps == run.traps and result.sacks == run.sacks and result.pounds == run.pounds
 
   // Every sack is either sold or unsold.
@@ -80,6 +82,7 @@ pub fn outcome_of(run: Facts) -> Outcome {
     run_id: run.id,
     pond_id: run.pond_id,
     day: run.day,
+    boat: run.boat,
     bait: run.bait,
     water_f: run.water_f,
     days_in_water: days_in_water(run.previous_day, run.day),

@@ -79,7 +79,7 @@ test "a landowner can't tell how another pond was run, or how it paid" {
       },
       () => {
         _ = farmer().patch("/ponds/{his}", `{"name":"East"}`)
-        _ = Trip { pond_id: his, day: "2027-02-11", sacks: 0 }.log()
+        _ = Trip { pond_id: his, day: "2027-02-11", boat: 2, sacks: 0 }.log()
         work(Trip { ..usual(his), traps: 90, sacks: 1, bait: "pellets", water_f: 71 }, 9, 0.5)
       },
     )

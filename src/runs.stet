@@ -1,4 +1,4 @@
-// A run is one day's trip around one pond's traps, as a hand logs it. It has no money in it.
+// A run is one boat's trip around one pond's traps on one day, as a hand logs it. It has no money.
 import error
 import format
 import json { Json }
@@ -10,7 +10,7 @@ import server/row
 import server/row_ids { Id }
 import server/verbs { Verbs }
 import ./access { Crew, Member, Runs }
-import ./amounts { Fahrenheit, Quantity, Sacks, Traps }
+import ./amounts { Boat, Fahrenheit, Quantity, Sacks, Traps }
 import ./calendar { Day }
 import ./long_reads
 import ./prices { Item }
@@ -30,6 +30,7 @@ type BaitName = Item where it != "fuel" and it != "labor"
 data Entry is Row {
   pond_id: Int,
   day: Day,
+  boat: Boat = 1,
   traps: Traps,
   sacks: Sacks,
   bait: BaitName,
@@ -80,13 +81,17 @@ fn log_run(crew: Crew, edit tx: Tx, new: Entry) -> Created<Run> {
   Created(
     tx.execute_one<Run>("""
       insert into {access.runs_to_log(crew)} (
-        pond_id, day, traps, sacks, bait, bait_pounds, fuel_gallons, labor_hours, water_f, logged_by)
+        pond_id, day, boat, traps, sacks, bait, bait_pounds, fuel_gallons, labor_hours, water_f,
+        logged_by)
       values (
-        {new.pond_id}, {new.day}, {new.traps}, {new.sacks}, {new.bait}, {new.bait_pounds},
-        {new.fuel_gallons}, {new.labor_hours}, {new.water_f}, {crew.id()})
-      on conflict (pond_id, day) do nothing returning *, 0 as sacks_sold
+        {new.pond_id}, {new.day}, {new.boat}, {new.traps}, {new.sacks}, {new.bait},
+        {new.bait_pounds}, {new.fuel_gallons}, {new.labor_hours}, {new.water_f}, {crew.id()})
+      on conflict (pond_id, day, boat) do nothing returning *, 0 as sacks_sold
       """)
-      else fail error.conflict("That pond already has a run on that day.", code: "already_logged")
+      else fail error.conflict(
+        "That boat has already run that pond on that day.",
+        code: "already_logged",
+      )
   )
 }
 

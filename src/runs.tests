@@ -1,10 +1,13 @@
 import keys
+import sql
 import tasks
 import time { Date }
 import server/db { Db }
 import server/scenarios { move_clock }
 import server/test_db
 import ./farm { Trip, add_person, add_pond, farmer, sell, with_farm, with_server }
+import ./database
+import ./main as server
 import ./samples { date }
 
 with scenarios
@@ -122,6 +125,70 @@ test "when two hands log the same run at once, it's counted once" {
     trip = Trip { pond_id: add_pond("North"), day: "2027-02-20" }
     statuses = tasks.map_index(2, i => trip.post(hands[i]).status())
     expect statuses.sorted() == [201, 409]
+  })
+}
+
+test "a second boat's hand logs and corrects their own run of the same pond and day" {
+  with_farm(() => {
+    (hal, ida) = (add_person("hal", "hand").client, add_person("ida", "hand").client)
+    trip = Trip { pond_id: add_pond("North"), day: "2026-03-01" }
+    first = trip.post(hal)
+    expect first.status() == 201 and first.int_at("boat") == 1
+    second = Trip { ..trip, boat: 2, bait: "pellets" }.post(ida)
+    expect second.status() == 201 and second.int_at("boat") == 2
+
+    for boat in [1, 2] {
+      again = Trip { ..trip, boat }.post(ida)
+      expect again.status() == 409 and again.text_at("code") == "already_logged"
+    }
+
+    (his, hers) = ("/runs/{first.int_at("id")}", "/runs/{second.int_at("id")}")
+    for boat in [0, 21] {
+      refused = Trip { ..trip, boat }.post(ida)
+      expect refused.status() == 400 and refused.text_at("field") == "boat"
+      expect ida.patch(hers, `{"boat":` + "{boat}}").status() == 400
+    }
+
+    corrected = ida.patch(hers, `{"sacks":6}`)
+    expect corrected.int_at("sacks") == 6 and corrected.int_at("boat") == 2
+    expect ida.patch(hers, `{"boat":1}`).status() == 409
+    expect ida.patch(hers, `{"boat":null}`).status() == 400
+    expect ida.patch(his, `{"sacks":6}`).status() == 403
+
+    // Selling one boat's sacks leaves the other's hand free to correct theirs.
+    expect sell([(first.int_at("id"), 4)], 140).status() == 201
+    expect ida.patch(hers, `{"boat":20}`).int_at("boat") == 20
+    for list in ["/runs", "/reports/runs"] {
+      expect [0, 1].map(i => farmer().get(list).int_at("items.{i}.boat")) == [20, 1]
+    }
+  })
+}
+
+test "when hands log two boats' runs at once, each boat's is counted once" {
+  with_farm(() => {
+    hands = List.filled_by(4, n => add_person("hand {n}", "hand").client)
+    trip = Trip { pond_id: add_pond("North"), day: "2027-02-20" }
+    statuses = tasks.map_index(4, i => Trip { ..trip, boat: 1 + i / 2 }.post(hands[i]).status())
+    expect statuses[..2].sorted() == [201, 409] and statuses[2..].sorted() == [201, 409]
+  })
+}
+
+test "a run that was stored before there were boats is boat 1's" {
+  steps = database.Migrations.steps
+  inserts: List<sql.Sql> = [
+    "insert into pond (name) values ('North')",
+    "insert into price select unnest(array['shad', 'fuel', 'labor']), '2026-01-01', 1",
+    """
+      insert into run (
+        pond_id, day, traps, sacks, bait, bait_pounds, fuel_gallons, labor_hours, logged_by)
+      values (1, '2026-03-01', 400, 4, 'shad', 100, 6, 2, 1)
+      """,
+  ]
+  test_db.run(server.main, steps[..15], inserts: inserts, () => {
+    expect farmer().get("/runs").int_at("items.0.boat") == 1
+    expect farmer().get("/reports/runs").int_at("items.0.boat") == 1
+    expect Trip { pond_id: 1, day: "2026-03-01" }.post().status() == 409
+    expect Trip { pond_id: 1, day: "2026-03-01", boat: 2 }.post().status() == 201
   })
 }
 

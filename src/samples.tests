@@ -19,6 +19,7 @@ pub fn run(
     run_id: 1,
     pond_id: 1,
     day: date(day),
+    boat: 1,
     bait: "shad",
     water_f: 62,
     days_in_water,

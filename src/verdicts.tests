@@ -20,7 +20,9 @@ fn with_pond(scene: fn()) {
 fn march(day: Int) -> Text { "2026-03-{day.zero_pad(2)}" }
 
 // Returns the run's id.
-fn land(day: Int, sacks: Int) -> Int { Trip { pond_id, day: march(day), sacks }.log() }
+fn land(day: Int, sacks: Int, boat: Int = 1) -> Int {
+  Trip { pond_id, day: march(day), boat, sacks }.log()
+}
 
 // A sack weighs 35 pounds and fetches $35.
 fn sell_sacks(run_id: Int, sacks: Int) {
@@ -32,8 +34,8 @@ fn run_empty(days: [Int]) {
 }
 
 // Each of these runs pays $40.
-fn run_and_sell(days: [Int]) {
-  for day in days { sell_sacks(land(day, 4), 4) }
+fn run_and_sell(days: [Int], boat: Int = 1) {
+  for day in days { sell_sacks(land(day, 4, boat), 4) }
 }
 
 fn report(day: Int) -> Reply { farmer().get("/reports/ponds?as_of={march(day)}") }
@@ -100,5 +102,29 @@ test "good runs don't make a pond worth running while most of its catch is unsol
     expect told(15) == ("worth_running", "2")  // Just half are unsettled.
     expect told(17) == ("too_few_runs", "null")
     expect intervals(17) == ["2 3 120.00"]
+  })
+}
+
+test "two boats on a day are two runs in the totals, but one for verdicts and intervals" {
+  with_pond(() => {
+    for boat in [1, 2] { run_and_sell([1, 3, 5], boat) }
+    runs = farmer().get("/reports/runs")
+    expect List.filled_by(6, at => runs.json_at("items.{at}.days_in_water"))
+      == ["2", "2", "2", "2", "null", "null"]
+    expect told(3) == ("too_few_runs", "null")
+    expect told(5) == ("worth_running", "null")
+    expect intervals(5) == ["2 2 160.00"]
+    season = report(5)
+    expect ["runs", "traps", "margin"].map(name => season.json_at("ponds.0.season.totals.{name}"))
+      == ["6", "2400", "240.00"]
+
+    // A day is only settled once both boats' sacks are sold.
+    run_and_sell([7])
+    waiting = land(7, 4, boat: 2)
+    expect told(7) == ("worth_running", "null")
+    expect intervals(7) == ["2 2 160.00"]
+    sell_sacks(waiting, 4)
+    expect told(7) == ("worth_running", "2")
+    expect intervals(7) == ["2 3 240.00"]
   })
 }

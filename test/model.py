@@ -15,6 +15,7 @@ from farm import call, get, get_all, server
 
 VERDICTS = ["worth_running", "too_few_runs", "not_paying"]
 DIMENSIONS = ["pond", "bait", "water", "days"]
+BOATS = [1, 2, 20]
 Person = namedtuple("Person", "id role token")
 
 rng = random.Random(2027)
@@ -61,9 +62,9 @@ def set_prices(day):
         send(someone("office"), "PUT", f"/prices/{item}/{day}", {"price": prices[item, day]}, 204)
 
 
-def draw_run(pond_id, day):
+def draw_run(pond_id, day, boat):
     return {
-        "pond_id": pond_id, "day": day, "traps": rng.randint(50, 600),
+        "pond_id": pond_id, "day": day, "boat": boat, "traps": rng.randint(50, 600),
         "sacks": rng.randint(0, 2 * pond_id), "bait": rng.choice(["shad", "pellets"]),
         "bait_pounds": amount(20, 200), "fuel_gallons": amount(1, 8), "labor_hours": amount(1, 5),
         "water_f": rng.choice([None, 54, 55, 59, 60, 71]),
@@ -75,11 +76,11 @@ def log_runs(first_day):
     for pond_id in ponds:
         day = first_day
         while day < first_day + timedelta(70):
-            trips.append((pond_id, day))
+            trips += [(pond_id, day, boat) for boat in rng.sample(BOATS, rng.choice([1, 1, 1, 2, 3]))]
             day += timedelta(rng.choice([1, 2, 2, 3, 4]))
     rng.shuffle(trips)
-    for pond_id, day in trips:
-        hand, run = someone("hand"), draw_run(pond_id, day)
+    for trip in trips:
+        hand, run = someone("hand"), draw_run(*trip)
         runs[send(hand, "POST", "/runs", run, 201)["id"]] = {**run, "logged_by": hand.id}
 
 
@@ -114,7 +115,7 @@ def sell_until(runs_left):
 # Each is made in the model first. The server has to refuse just those that break a rule there.
 
 def broken_rule():
-    if len({(run["pond_id"], run["day"]) for run in runs.values()}) < len(runs):
+    if len({(run["pond_id"], run["day"], run["boat"]) for run in runs.values()}) < len(runs):
         return "two runs in a day"
     left = {run_id: run["sacks"] for run_id, run in runs.items()}
     for load in loads.values():
@@ -150,7 +151,7 @@ def correct_run():
     if rng.random() < 0.15:
         method, changes, new = "DELETE", None, None
     else:
-        other = draw_run(rng.choice(list(ponds)), run["day"] + timedelta(rng.randint(-3, 3)))
+        other = draw_run(rng.choice(list(ponds)), run["day"] + timedelta(rng.randint(-3, 3)), rng.choice(BOATS))
         changes = dict(rng.sample(list(other.items()), 3))
         method, new = "PATCH", {**run, **changes}
     if person.role == "hand" and (run["logged_by"] != person.id or sold(run_id)):
@@ -267,9 +268,21 @@ def comparison(some, as_of):
     }
 
 
+def one_a_day(some):
+    """Adds together the runs of each day."""
+    by_day = defaultdict(list)
+    for run in some:
+        by_day[run["day"], run["days"]].append(run)
+    return [
+        {"day": day, "days": days, **{name: total(boats, name) for name in ["traps", "sacks", "unsold_sacks", "margin"]}}
+        for (day, days), boats in by_day.items()
+    ]
+
+
 def standing(some, as_of):
     recent = [run for run in some if 0 <= (as_of - run["day"]).days < 30]
-    settled = [run for run in recent if run["unsold_sacks"] == 0]
+    combined = one_a_day(recent)
+    settled = [run for run in combined if run["unsold_sacks"] == 0]
     intervals, paying = [], []
     for days in sorted({run["days"] for run in settled} - {None}):
         tried = [run for run in settled if run["days"] == days]
@@ -279,7 +292,7 @@ def standing(some, as_of):
         if len(tried) >= 3 and margin >= 0:
             paying.append((pay, days))
     latest = sorted(settled, key=lambda run: run["day"])[-3:]
-    caught = [run for run in recent if run["sacks"]]
+    caught = [run for run in combined if run["sacks"]]
     if len(settled) < 3 or len([run for run in caught if run["unsold_sacks"]]) > len(caught) / 2:
         verdict = "too_few_runs"
     else:
@@ -335,7 +348,7 @@ def check_lists(person):
         compare(f"{person.role} {path}", get_all(path, person.token), expected)
 
     def fields(run, names):
-        return {"day": str(run["day"]), **{name: run[name] for name in f"pond_id traps sacks bait water_f {names}".split()}}
+        return {"day": str(run["day"]), **{name: run[name] for name in f"pond_id boat traps sacks bait water_f {names}".split()}}
 
     visible = ponds_of(person)
     latest = sorted((id for id in runs if runs[id]["pond_id"] in visible), key=lambda id: (runs[id]["day"], id))[::-1]
