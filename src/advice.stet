@@ -118,36 +118,45 @@ pub spec fn is_advice_on(verdict: Verdict, best_days: Int?, runs: [Outcome], as_
     and rests_on_three_days(verdict, best_days, by_boat)
 }
 
+// Each interval that was tried is listed once, from the shortest, with its own runs' totals.
+spec fn are_intervals_of(intervals: [Interval], known: [Workday]) -> Bool {
+  opaque
+  (every interval in intervals { interval.runs > 0 and describes(interval, known) })
+    and (every run in known {
+      if run.days_in_water is some(days) {
+        any interval in intervals { interval.days == days }
+      }
+    })
+    and every i in 1..intervals.size { intervals[i - 1].days < intervals[i].days }
+}
+
 // `runs` are one pond's, in any order.
 pub fn advise(runs: [Outcome], as_of: Date) -> Advice {
   claim is_advice_on(result.verdict, result.best_days, runs, as_of)
+  claim are_intervals_of(result.intervals, sold_out(workdays.of(of_last_30_days(runs, as_of))))
 
-  // Each interval that was tried is listed once, from the shortest, with its own runs' totals.
-  spec known = sold_out(workdays.of(of_last_30_days(runs, as_of)))
-  claim every interval in result.intervals { interval.runs > 0 and describes(interval, known) }
-  claim every run in known {
-    if run.days_in_water is some(days) {
-      any interval in result.intervals { interval.days == days }
-    }
-  }
-
-  claim every i in 1..result.intervals.size {
-    result.intervals[i - 1].days < result.intervals[i].days
-  }
-
-  recent = workdays.of(runs.filter(run => is_recent(run, as_of)))
+  by_boat = runs.filter(run => is_recent(run, as_of))
+  prove by_boat == of_last_30_days(runs, as_of)
+  recent = workdays.of(by_boat)
   settled = recent.filter(run => run.is_settled)
-  prove settled == known
   verdict = verdict_on(recent, settled)
   best_days = if verdict == :worth_running { best_interval(settled) } else { none }
+  proof rule_does_no_harm(verdict, best_days, recent, by_boat)
+  Advice { verdict, best_days, intervals: intervals_of(settled) }
+}
+
+fn intervals_of(settled: [Workday]) -> List<Interval> {
+  claim are_intervals_of(result, settled)
+
   tried = Set.of(settled.filter_map(run => run.days_in_water)).keys().sorted()
+  prove every i in 1..tried.size { tried[i - 1] < tried[i] }
   intervals = tried.map(days => interval_of(settled, days))
   prove every run in settled {
     if run.days_in_water is some(days) { tried.has(days) }
   }
 
   prove every i, days in tried { intervals[i].days == days }
-  Advice { verdict, best_days, intervals }
+  intervals
 }
 
 fn verdict_on(recent: [Workday], settled: [Workday]) -> Verdict {

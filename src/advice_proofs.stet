@@ -1,4 +1,4 @@
-// Why the interval that's left leading has beaten every other.
+// Why the interval that's left leading has beaten every other, and why the rule does no harm.
 part of advice
 
 proof fn pay_is_transitive(runs: [Workday], low: Int, middle: Int, high: Int) {
@@ -22,4 +22,81 @@ proof fn pay_is_transitive(runs: [Workday], low: Int, middle: Int, high: Int) {
 proof fn ratios_are_ordered(a: Int, x: Int, b: Int, y: Int, c: Int, z: Int) {
   require x >= 0, y > 0, z >= 0
   claim if a * y <= b * x and b * z <= c * y { a * z <= c * x }
+}
+
+proof fn rule_does_no_harm(verdict: Verdict, best_days: Int?, lately: [Workday], runs: [Outcome]) {
+  require workdays.are_workdays_of(lately, runs)
+  require is_supported(best_days, lately), is_verdict_on(verdict, best_days, lately)
+  claim heeds_losses(verdict, best_days, lately)
+  claim waits_for_sales(verdict, best_days, lately)
+  claim rests_on_three_days(verdict, best_days, runs)
+
+  latest_three_are_last(lately)
+  catches_are_sold_or_waiting(lately)
+  three_workdays_are_three_days(verdict, best_days, lately, runs)
+}
+
+proof fn catches_are_sold_or_waiting(lately: [Workday]) {
+  spec caught = lately.filter(run => run.sacks > 0)
+  spec waiting = lately.count(run => run.sacks > 0 and not run.is_settled)
+  claim caught.count(run => not run.is_settled) == waiting
+  claim caught.size == waiting + lately.count(run => run.sacks > 0 and run.is_settled)
+}
+
+// If just three settled runs are on or after some day, then they're the last three in the list.
+proof fn latest_three_are_last(lately: [Workday]) {
+  require workdays.are_in_order(lately)
+
+  spec known = sold_out(lately)
+  claim every first in known {
+    since = known.filter(run => run.day >= first.day)
+    if since.size == 3 { since == known.last_items(3) }
+  }
+
+  prove workdays.are_in_order(known)
+  prove every at, first in known { known.filter(run => run.day >= first.day) == known[at..] } by {
+    prove known == known[..at] + known[at..]
+    prove known[..at].filter(run => run.day >= first.day) == []
+    prove known[at..].filter(run => run.day >= first.day) == known[at..]
+  }
+}
+
+proof fn three_workdays_are_three_days(
+  verdict: Verdict,
+  best_days: Int?,
+  lately: [Workday],
+  runs: [Outcome],
+) {
+  require workdays.are_workdays_of(lately, runs)
+  require verdict == :too_few_runs or lately.size >= 3
+  require is_supported(best_days, lately)
+  claim rests_on_three_days(verdict, best_days, runs)
+
+  prove every workday in lately {
+    any run in runs {
+      run.day == workday.day and run.days_in_water == workday.days_in_water
+    }
+  } by {
+    prove runs.has(runs.filter(run => run.day == workday.day)[0])
+  }
+
+  if verdict != :too_few_runs { days_differ(lately, runs) }
+  if best_days is some(best) {
+    prove workdays.are_in_order(sold_out(lately))
+    days_differ(
+      at_interval(sold_out(lately), best),
+      runs.filter(run => run.days_in_water == best_days),
+    )
+  }
+}
+
+proof fn days_differ(some_days: [Workday], runs: [Outcome]) {
+  require some_days.size >= 3, workdays.are_in_order(some_days)
+  require every workday in some_days {
+    any run in runs { run.day == workday.day }
+  }
+
+  claim has_three_days(runs)
+
+  prove some_days[0].day < some_days[1].day < some_days[2].day
 }

@@ -6,11 +6,11 @@ import ./outcomes { DaysInWater, Outcome }
 pub data Workday {
   day: Date,
   days_in_water: DaysInWater?,
-  traps: Size,
+  traps: Int,
   sacks: Int,
   is_settled: Bool,
   margin: Usd,
-}
+} where @traps > 0
 
 // Each day that had a run is there once, from the earliest, with all of its runs added together.
 pub spec fn are_workdays_of(workdays: [Workday], runs: [Outcome]) -> Bool {
@@ -42,7 +42,16 @@ pub fn of(runs: [Outcome]) -> List<Workday> {
   claim are_workdays_of(result, runs)
 
   days = Set.of(runs.map(run => run.day)).keys().sorted()
-  days.map(day => on_day(runs, day))
+  var workdays = List<Workday>()
+  for at, day in days {
+    invariant workdays.size == at
+    invariant every i, done in workdays { done.day == days[i] and adds_up(done, runs) }
+
+    workdays.push(on_day(runs, day))
+  }
+
+  prove every run in runs { days.has(run.day) }
+  workdays
 }
 
 fn on_day(runs: [Outcome], day: Date) -> Workday {
