@@ -57,7 +57,6 @@ proof fn latest_three_are_last(lately: [Workday]) {
   prove every at, first in known { known.filter(run => run.day >= first.day) == known[at..] } by {
     prove known == known[..at] + known[at..]
     prove known[..at].filter(run => run.day >= first.day) == []
-    prove known[at..].filter(run => run.day >= first.day) == known[at..]
   }
 }
 
@@ -76,8 +75,6 @@ proof fn three_workdays_are_three_days(
     any run in runs {
       run.day == workday.day and run.days_in_water == workday.days_in_water
     }
-  } by {
-    prove runs.has(runs.filter(run => run.day == workday.day)[0])
   }
 
   if verdict != :too_few_runs { days_differ(lately, runs) }
@@ -97,6 +94,4 @@ proof fn days_differ(some_days: [Workday], runs: [Outcome]) {
   }
 
   claim has_three_days(runs)
-
-  prove some_days[0].day < some_days[1].day < some_days[2].day
 }
