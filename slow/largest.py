@@ -1,7 +1,7 @@
 #!/usr/bin/env python3
-"""Runs the largest farm that the limits allow through the built server: 500 ponds, each run every
-day for two seasons. It takes about three minutes, and needs psql, the built server in PROGRAM, a free
-port in PORT and an empty database in DATABASE_URL."""
+"""Runs a farm of the most ponds that the limits allow through the built server: 500, each run every
+day for two seasons, and then five of them by all 20 boats. It takes about four minutes, and needs
+psql, the built server in PROGRAM, a free port in PORT and an empty database in DATABASE_URL."""
 import os
 import subprocess
 import sys
@@ -30,6 +30,17 @@ analyze pond, price, run, load, load_line, share;
 commit;
 """
 
+MORE_BOATS = """
+insert into run (pond_id, day, boat, traps, sacks, bait, bait_pounds, fuel_gallons, labor_hours, logged_by)
+  select pond_id, date '2024-09-01' + n, boat, 100000, 0, 'shad', 92, 6, 2, 1
+  from generate_series(0, 729) n, generate_series(1, 5) pond_id, generate_series(2, 20) boat;
+analyze run;
+"""
+
+
+def fill(statements):
+    subprocess.run(["psql", "-q", "-v", "ON_ERROR_STOP=1", os.environ["DATABASE_URL"]], input=statements, text=True, check=True)
+
 
 def timed(method, path, body=None, expect=(200, 201, 204)):
     start = time.monotonic()
@@ -39,7 +50,7 @@ def timed(method, path, body=None, expect=(200, 201, 204)):
 
 
 with server() as process:
-    subprocess.run(["psql", "-q", "-v", "ON_ERROR_STOP=1", os.environ["DATABASE_URL"]], input=FILL, text=True, check=True)
+    fill(FILL)
     assert timed("POST", "/ponds", {"name": "One more"}, [409])["code"] == "too_many_ponds"
 
     unsold = timed("GET", "/runs?unsold=true&limit=100")["items"]
@@ -79,3 +90,16 @@ with server() as process:
         })
         assert not any(report.done() for report in reports)
         assert all(report.result()["total"] == total for report in reports)
+
+    # A report holds one pond's runs at a time, and these five have as many as a pond can.
+    fill(MORE_BOATS)
+    season_runs = (500 + 5 * 19) * 365
+    total = timed("GET", "/reports/season?as_of=2026-08-31")["total"]
+    assert total["this_season"]["totals"]["runs"] == total["last_season_whole"]["totals"]["runs"] == season_runs
+
+    ponds = timed("GET", "/reports/ponds?as_of=2026-08-31")["ponds"]
+    assert [pond["recent"]["totals"]["runs"] for pond in ponds].count(20 * 30) == 5
+    assert [[interval["runs"] for interval in pond["intervals"]] for pond in ponds] == [[30]] * 500
+
+    groups = timed("GET", "/reports/groups?as_of=2026-08-31")["groups"]
+    assert sum(group["totals"]["runs"] for group in groups) == season_runs
