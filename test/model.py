@@ -43,6 +43,15 @@ def unsold(run_id):
     return runs[run_id]["sacks"] - sold(run_id)
 
 
+def sacks_left():
+    """What `unsold` says of every run, in one pass over the loads."""
+    left = {run_id: run["sacks"] for run_id, run in runs.items()}
+    for load in loads.values():
+        for part in load["runs"]:
+            left[part["run_id"]] -= part["sacks"]
+    return left
+
+
 def add_person(role):
     id = call("POST", "/accounts", {"name": role, "role": role})[1]["id"]
     return Person(id, role, call("POST", f"/accounts/{id}/token")[1]["token"])
@@ -97,7 +106,7 @@ def draw_load(parts):
 
 def sell_until(runs_left):
     for _ in range(400):
-        left = [run_id for run_id in runs if unsold(run_id)]
+        left = [run_id for run_id, sacks in sacks_left().items() if sacks]
         if len(left) < runs_left:
             return
         load = draw_load([
@@ -145,7 +154,7 @@ def attempt(person, method, path, body, table, key, new):
 
 
 def correct_run():
-    untouched = [run_id for run_id in runs if not sold(run_id)]
+    untouched = [run_id for run_id, sacks in sacks_left().items() if sacks == runs[run_id]["sacks"]]
     person, run_id = someone("hand", "office"), rng.choice(rng.choice([list(runs), untouched or list(runs)]))
     run = runs[run_id]
     if rng.random() < 0.15:
@@ -165,7 +174,7 @@ def correct_load():
     sacks = {part["run_id"]: part["sacks"] for part in loads[load_id]["runs"] if rng.random() < 0.8}
     for run_id in rng.sample(list(sacks), min(len(sacks), 1)):
         sacks[run_id] = max(1, sacks[run_id] + rng.choice([-1, 0, 1]))
-    left = [run_id for run_id in runs if unsold(run_id)]
+    left = [run_id for run_id, sacks in sacks_left().items() if sacks]
     for run_id in rng.sample(left, 1) if left else [rng.choice(list(runs))]:
         sacks[run_id] = sacks.get(run_id, 0) + max(1, unsold(run_id))
     load = draw_load([{"run_id": run_id, "sacks": count} for run_id, count in sacks.items()])
