@@ -1,7 +1,9 @@
 # Notes
 
 ## Open questions
-None.
+- **Will the farm ever log thousands of runs a day?** The limits allow 10,000, with 20 boats on each
+  of 500 ponds, and a season of those is more than a report can read in its two minutes. It's taken
+  that it won't: 2,500 a day is served. Going further would take saved totals for each pond.
 
 ## Rules that must always hold
 1. Every pound and every cent of a load goes to one run, once, in proportion to its sacks.

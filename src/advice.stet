@@ -106,6 +106,7 @@ spec fn has_three_days(runs: [Outcome]) -> Bool {
   }
 }
 
+// The rule and the harms above, of a pond's recent runs once each day's are added together.
 pub spec fn is_advice_on(verdict: Verdict, best_days: Int?, runs: [Outcome], as_of: Date) -> Bool {
   opaque
   by_boat = of_last_30_days(runs, as_of)

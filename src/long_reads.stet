@@ -13,7 +13,7 @@ const at_once_for_one_person = 3
 
 const longest_wait = 1m
 
-// For the routes, so it includes that wait. The largest farm takes about ten seconds to read.
+// For the routes, so it includes that wait. Two seasons of 500 runs a day take about 15 seconds.
 pub const time_limit = 2m
 
 pub fn in_turn<R>(kind: Kind, read: fn() -> R fails error.Error) -> R {
