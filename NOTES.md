@@ -1,28 +1,36 @@
 # Notes
 
 ## Open questions
-- **Will the farm ever log thousands of runs a day?** The limits allow 10,000, with 20 boats on each
-  of 500 ponds, and a season of those is more than a report can read in its two minutes. It's taken
-  that it won't: 2,500 a day is served. Going further would take saved totals for each pond.
+- **Should a grade that's sold at $0 bear rent by the pound, if the rest of its load was paid for?**
+  It's taken that it does, since only "a load that fetched nothing" is let off. To keep dead pounds
+  out of the rent, enter them as a load of their own.
 
 ## Rules that must always hold
 1. Every pound and every cent of a load goes to one run, once, in proportion to its sacks.
 2. No sack is sold twice, and none is sold that wasn't landed.
 3. A catch rate is total catch over total traps emptied, and never an average of runs' rates.
-4. A margin is what the catch sold for, less all of its bait, fuel and labor.
+4. A margin is what the catch sold for, less all of its bait, fuel, labor and rent.
 5. I'm never told to run at an interval that has too few recent runs behind it, or that lost money.
 6. A landowner sees nothing of anyone else's ponds, and a hand sees no money. The only exceptions
-   are that ids count up across the farm, and that a landowner's share of a mixed load shows what its
-   average sack weighed and fetched.
+   are that ids count up across the farm, that a landowner's share of a mixed load shows what its
+   average sack weighed and fetched, and that a landowner keeps their own leases, payments and
+   statement after losing a pond, with only the runs of their own leases' days.
 7. Every run has a price for its bait, its fuel and its labor on its day.
 8. No number of open reports keeps a hand from logging a run.
 9. I'm never told that a pond is worth running, or given an interval for it, when its latest three
    settled runs lost money together, or when most of its recent runs with a catch are unsettled.
 10. Several boats on one day never count as more than one run toward the three that a verdict or an
     interval needs.
+11. Every cent of rent that comes out of a run's margin is owed to one landowner, once: the one whose
+    lease covers that run.
+12. No payment is accepted for more than its landowner is owed at that moment, even when two are
+    entered at once.
+13. Two leases of one pond never share a day, and a lease whose last day is today or later is with
+    the pond's present landowner.
 
 ## Other rules
-- A day is a date in Louisiana, from 2000 to 2999. A run or a load can't be dated in the future.
+- A day is a date in Louisiana, from 2000 to 2999. A run, a load or a payment can't be dated in the
+  future, but a lease can.
 - A season begins on September 1, and is named for the year in which it ends.
 - A hand logs gallons, hours and degrees with a run, and the office enters what bait, fuel and labor
   cost from a given day on.
@@ -55,11 +63,31 @@
 - Water temperature is optional, from 32 to 110 °F, and is grouped in bands such as 60 to 64.
 - February 29 is set against February 28 of the year before.
 - A pond has at most one landowner, who gets the same reports as the farmer, money included, for their
-  own ponds. A new landowner sees all of the pond's history, and the old one sees none.
+  own ponds. A new landowner sees all of the pond's history, including the rent that others were due.
+  The old one keeps only what rule 6 says, which shows the pond under its present name.
+- A lease covers its first and last days. Its `percent` is from 0 to 100, to two places, and its
+  `per_pound` is a price. Both are 0 by default. An unknown pond, an account that isn't a landowner's
+  or a last day before the first gets 400. A change to a lease or a pond that breaks rule 13 gets 409.
+- A lease that has ended may be with any landowner. Any of a lease's fields can be corrected.
+- A run goes by the lease that covers its pond on its day, whenever it's sold. With none, its rent is 0.
+- A run's rent is `percent` of all its revenue so far, plus `per_pound` for its pounds so far. Each of
+  the two is rounded once, to the cent, half up. It can come to more than the run sold for.
+- Pounds from a load that fetched nothing bear no rent. That goes by the whole load's revenue, even if
+  a run's share of it rounds to nothing.
+- Correcting a lease, a run or a load changes past rent at once. It's never refused because rent has
+  been paid, so a balance can go below 0, until later rent makes it up.
+- A payment is whole cents above 0, to a landowner's account, or it gets 400. It gets 409
+  `more_than_owed` if it's above all of that landowner's rent less all their payments, whatever their
+  days. So a statement for an earlier day can show a balance below 0.
+- Every landowner has a statement, by id. Runs and payments count by their own days, through `as_of`.
+  What's brought forward is rent less payments from all earlier seasons. There's a line, by id, for
+  each pond with a run under their leases this season, even if its rent is 0.
+- Leases are listed by id, and payments by latest day and then latest entered.
 - An account's role never changes. ADMIN_TOKEN always signs in as the first farmer, and is only ended
   by changing that setting.
 - The farm may have 500 ponds, and a report 10,000 groups. A run may have 100,000 traps and 10,000
   sacks, a quantity may be up to 100,000, and a price up to $1,000.
-- Each copy of the server works out four reports on a season at once, and at most three for one
-  person. The rest wait their turn, and get 503 `busy` after a minute. Lists of unsold runs take
-  turns in the same way, among themselves.
+- The farm won't log thousands of runs a day. Reports serve 2,500 a day, though the limits allow more.
+- Each copy of the server works out four reports on a season at once, statements included, and at most
+  three for one person. The rest wait their turn, and get 503 `busy` after a minute. Lists of unsold
+  runs take turns in the same way, among themselves.
