@@ -34,7 +34,7 @@ fn refused_roles(allowed: [Role]) -> List<Str> {
   Role.all.filter(role => not allowed.has(role)).map(role => role.name)
 }
 
-// Manages accounts and ponds.
+// Manages accounts, ponds and leases.
 pub check Farmer { person: Person }
 
 pub Farmer is verbs.Caller<Text> {
@@ -45,6 +45,8 @@ pub Farmer is verbs.Caller<Text> {
     Farmer { person: admit_roles(by, [:farmer]) }
   }
 }
+
+pub fn Farmer.reader(self) -> Reader { Reader { person: @person } }
 
 // Anyone with an account.
 pub check Member { person: Person }
@@ -86,7 +88,7 @@ pub fn Crew.id(self) -> Int { @person.id }
 
 pub fn Crew.member(self) -> Member { Member { person: @person } }
 
-// Reads reports, which have money in them.
+// Reads reports and leases, which have money in them.
 pub check Reader { person: Person }
 
 pub Reader is verbs.Caller<Text> {
@@ -132,6 +134,14 @@ Accounts is tables.Shared {
 }
 
 pub fn accounts(_: Farmer) -> sql.Writable<Accounts, sql.Everyone> { Accounts.rows() }
+
+pub data Landowner is Row { id: Int, name: Text }
+
+// A landowner only sees themself.
+pub fn landowners(reader: Reader) -> sql.Rows<Landowner> {
+  all: sql.Rows<Landowner> = "select id, name from {Accounts.rows()} where role = 'landowner'"
+  if reader.person.role == :landowner { all.where("id = {reader.person.id}") } else { all }
+}
 
 // ## Ponds
 
@@ -234,6 +244,28 @@ pub fn sold_sacks(member: Member) -> sql.Rows<SoldSacks> {
     select run_id, share.sacks from {Shares.rows()} join {member.person.runs()} on run.id = run_id
     """
 }
+
+// ## Leases
+
+pub type Leases {}
+Leases is tables.Shared { name = "lease" }
+
+pub Leases is row_ids.Table {
+  Key = Int
+  fn column() -> row_ids.Column { Leases.whole().ids_in("id") }
+}
+
+// A lease is seen by its own landowner, whoever has the pond now.
+pub fn visible_leases(reader: Reader) -> sql.Rows<Leases> {
+  all = Leases.rows().read_only()
+  if reader.person.role == :landowner {
+    all.where("landowner_id = {reader.person.id}")
+  } else {
+    all
+  }
+}
+
+pub fn leases_to_manage(_: Farmer) -> sql.Writable<Leases, sql.Everyone> { Leases.rows() }
 
 // ## Reports
 

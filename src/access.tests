@@ -2,7 +2,7 @@ import keys
 import server/access_test { Customer }
 import server/request_search
 import server/scenarios
-import ./farm { Trip, add_person, add_pond, farmer, sell, ticket, with_farm }
+import ./farm { Lease, Trip, add_person, add_pond, farmer, sell, ticket, with_farm }
 
 with scenarios
 with Keys, KeyChecks = farm.test_keys()
@@ -15,6 +15,7 @@ fn set_up_landowner(name: Str) -> Customer {
   var runs = List<Int>()
   for pond in ["north", "south"] {
     pond_id = add_pond("{name} {pond}", owner.id)
+    _ = Lease { pond_id, landowner_id: owner.id, last_day: "2027-02-28", percent: 20 }.add()
     for day in ["2027-02-20", "2027-02-22"] { runs.push(Trip { pond_id, day }.log(hand)) }
   }
 
@@ -23,7 +24,7 @@ fn set_up_landowner(name: Str) -> Customer {
   farm.set_price("{name}-bait", "2027-01-01", 1)
   farm.set_price("{name}-bait", "2027-02-01", 2)
   _ = office.delete("/prices/{name}-bait/2027-02-01")
-  for list in ["/ponds", "/runs", "/reports/runs"] {
+  for list in ["/ponds", "/runs", "/leases", "/reports/runs"] {
     _ = owner.client.get("{list}?after={owner.client.get("{list}?limit=1").text_at("next")}")
   }
 
@@ -39,12 +40,15 @@ fn set_up_landowner(name: Str) -> Customer {
       "PATCH /ponds/:id",
       "POST /runs",
       "/runs/:id",
+      "POST /leases",
+      "/leases/:id",
     ],
     refused: [
       (hand, "/* except /ponds /baits /runs/* /healthz"),
       (hand, "POST PATCH /ponds/*"),
       (office, "/accounts/*"),
       (office, "POST PATCH /ponds/*"),
+      (office, "POST PATCH DELETE /leases/*"),
     ],
   }
 }

@@ -1,4 +1,5 @@
 // The farmer adds accounts, and hands out and takes back their tokens.
+import error
 import json { Json }
 import sql { Row }
 import server/auth
@@ -7,7 +8,7 @@ import server/http { Created }
 import server/owned
 import server/row
 import server/verbs { Verbs }
-import ./access { Farmer, Role }
+import ./access { Farmer, Reader, Role }
 
 pub fn add_routes(edit router: http.Router<Text>) {
   router.read("GET /accounts", list_accounts)
@@ -44,4 +45,11 @@ fn replace_token(farmer: Farmer, edit tx: Tx, id: Int) -> http.Response {
 
 fn revoke_token(farmer: Farmer, edit tx: Tx, id: Int) {
   tx.must_change("update {access.accounts(farmer)} set token_hash = null where id = {id}")
+}
+
+// Refuses a request whose `landowner_id` field isn't a landowner's.
+pub fn check_is_landowner(edit tx: Tx, reader: Reader, id: Int) {
+  if tx.one<Int>("select id from {access.landowners(reader)} landowner where id = {id}") is none {
+    fail error.with_field(error.bad_request("isn't a landowner's account"), "landowner_id")
+  }
 }

@@ -14,6 +14,8 @@ pub type Quantity = Decimal(2) where 0 <= it <= 100_000
 // Dollars for a pound, a gallon or an hour. Fuel is priced in tenths of a cent.
 pub type UnitPrice = Decimal(3) where 0 <= it <= 1_000
 
+pub type Percent = Decimal(2) where 0 <= it <= 100
+
 // What a quantity costs, to the nearest cent. Half a cent rounds up.
 pub fn cost_of(quantity: Quantity, price: UnitPrice) -> Usd {
   // The exact cost is in thousandths of a cent.

@@ -3,7 +3,7 @@ import server/db
 import server/db_rules
 import server/idempotency_sql
 
-// These two are part of steps that have run, so they can't be edited either.
+// These are part of steps that have run, so they can't be edited either.
 const run_has_prices: Literal = """
   exists (select 1 from price where item = new.bait and from_day <= new.day)
   and exists (select 1 from price where item = 'fuel' and from_day <= new.day)
@@ -16,6 +16,12 @@ const old_price_is_covered: Literal = """
     select 1 from run
     where old.item in (run.bait, 'fuel', 'labor') and run.day >= old.from_day
       and run.day < (select coalesce(min(from_day), 'infinity') from price where item = old.item))
+  """
+
+// A lease that has ended stays ended, so only a write can make this false.
+const lease_is_ended_or_with_landowner: Literal = """
+  new.last_day < (now() at time zone 'America/Chicago')::date
+  or exists (select 1 from pond where pond.id = new.pond_id and pond.landowner_id = new.landowner_id)
   """
 
 pub type Migrations {}
@@ -158,5 +164,47 @@ pub Migrations is db.Schema {
           add constraint one_run_a_day unique (pond_id, day, boat)
         """,
     ).block_rollback(),
+    // An older build would leave rent out of its margins. A pond's id is compared as a range, since
+    // that needs no extension.
+    db.step(
+      "create_lease",
+      """
+        create table lease (
+          id bigserial primary key,
+          pond_id bigint not null references pond,
+          landowner_id bigint not null references account,
+          first_day date not null,
+          last_day date not null check (last_day >= first_day),
+          percent numeric(5, 2) not null check (percent between 0 and 100),
+          per_pound numeric(7, 3) not null check (per_pound between 0 and 1000),
+          constraint one_lease_a_day exclude using gist (
+            int8range(pond_id, pond_id, '[]') with &&, daterange(first_day, last_day, '[]') with &&));
+        create index lease_by_pond on lease (pond_id, last_day);
+        create index lease_by_landowner on lease (landowner_id, id)
+        """,
+    ).block_rollback(),
+    db_rules.on_insert(
+      "new_lease_is_with_landowner",
+      "lease",
+      lease_is_ended_or_with_landowner,
+      message: "A lease that hasn't ended has to be with the pond's landowner.",
+    ),
+    db_rules.on_update(
+      "changed_lease_is_with_landowner",
+      "lease",
+      lease_is_ended_or_with_landowner,
+      message: "A lease that hasn't ended has to be with the pond's landowner.",
+    ),
+    db_rules.on_update(
+      "leased_pond_keeps_landowner",
+      "pond",
+      """
+        not exists (
+          select 1 from lease
+          where lease.pond_id = new.id and lease.landowner_id is distinct from new.landowner_id
+            and lease.last_day >= (now() at time zone 'America/Chicago')::date)
+        """,
+      message: "That pond has a lease with its landowner that hasn't ended.",
+    ),
   ]
 }

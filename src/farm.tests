@@ -38,6 +38,11 @@ pub fn add_pond(name: Str, landowner_id: Int? = none) -> Int {
   farmer().post("/ponds", body).int_at("id")
 }
 
+pub fn give_pond(pond_id: Int, landowner_id: Int?) -> Reply {
+  owner = landowner_id.map(id => "{id}") else "null"
+  farmer().patch("/ponds/{pond_id}", "\{\"landowner_id\":{owner}}")
+}
+
 pub fn set_price(item: Str, from: Str, price: UnitPrice) {
   body = json.object().put("price", price).finish()
   expect farmer().put("/prices/{item}/{from}", body).status() == 204
@@ -102,3 +107,20 @@ pub fn sell(
 ) -> Reply {
   farmer().post("/loads", ticket(runs, pounds, price, day))
 }
+
+// A lease to add. With these defaults it covers March 2026, and leaves its terms out.
+pub data Lease is Json {
+  pond_id: Int,
+  landowner_id: Int,
+  first_day: Text = "2026-03-01",
+  last_day: Text = "2026-03-31",
+  percent: Quantity? = none,
+  per_pound: UnitPrice? = none,
+}
+
+pub fn Lease.post(self, client: TestClient = farmer()) -> Reply {
+  client.post("/leases", json.encode(self))
+}
+
+// Returns the lease's id.
+pub fn Lease.add(self) -> Int { @post().int_at("id") }

@@ -17,6 +17,7 @@ import ./ponds
 import ./prices
 import ./runs
 import ./loads
+import ./leases
 import ./reports
 
 // Only so many requests at once may read runs in bulk, since each holds a connection for seconds.
@@ -28,6 +29,7 @@ fn add_routes(edit router: http.Router<Text>) {
   prices.add_routes(edit router)
   runs.add_routes(edit router)
   loads.add_routes(edit router)
+  leases.add_routes(edit router)
   reports.add_routes(edit router)
   router.health("/healthz", () => true)
 }

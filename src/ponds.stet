@@ -8,7 +8,8 @@ import server/owned
 import server/row
 import server/row_ids { Id }
 import server/verbs { Verbs }
-import ./access { Farmer, Member, Ponds, Role }
+import ./access { Farmer, Member, Ponds }
+import ./accounts
 
 pub fn add_routes(edit router: http.Router<Text>) {
   router.read("GET /ponds", list_ponds)
@@ -44,6 +45,7 @@ fn add_pond(farmer: Farmer, edit tx: Tx, new: Details) -> Created<Pond> {
     """)))
 }
 
+// The database refuses another landowner while the pond has a lease that hasn't ended.
 fn change_pond(farmer: Farmer, edit tx: Tx, id: Int, patch: http.Patch<Details>) -> Pond {
   ponds = access.ponds_to_manage(farmer)
   pond = error.found(tx.find<Editable>(ponds, id))
@@ -54,8 +56,5 @@ fn change_pond(farmer: Farmer, edit tx: Tx, id: Int, patch: http.Patch<Details>)
 }
 
 fn check_landowner(edit tx: Tx, farmer: Farmer, details: Details) {
-  id = details.landowner_id else return
-  if tx.one<Role>("select role from {access.accounts(farmer)} where id = {id}") != :landowner {
-    fail error.with_field(error.bad_request("isn't a landowner's account"), "landowner_id")
-  }
+  if details.landowner_id is some(id) { accounts.check_is_landowner(edit tx, farmer.reader(), id) }
 }

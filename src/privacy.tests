@@ -31,6 +31,9 @@ const office_writes: List<Str> = [
   "POST /loads",
   "PUT /loads/:id",
   "DELETE /loads/:id",
+  "POST /leases",
+  "PATCH /leases/:id",
+  "DELETE /leases/:id",
 ]
 
 const staff_writes: List<Str> =

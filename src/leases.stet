@@ -1,0 +1,77 @@
+// A lease says whom a pond's runs owe rent to between two days, and how much. The database refuses
+// one that shares a day with another, or that hasn't ended and isn't with the pond's landowner.
+import error
+import format
+import json { Json }
+import sql { Row }
+import server/db { Page, Tx }
+import server/http { Created }
+import server/owned
+import server/row
+import server/row_ids { Id }
+import server/verbs { Verbs }
+import ./access { Farmer, Leases, Reader }
+import ./accounts
+import ./amounts { Percent, UnitPrice }
+import ./calendar { Day }
+
+pub fn add_routes(edit router: http.Router<Text>) {
+  router.read("GET /leases", list_leases)
+  router.change("POST /leases", add_lease)
+  router.change("PATCH /leases/:id", correct_lease)
+  router.change("DELETE /leases/:id", remove_lease)
+}
+
+data Details is Json, Row {
+  pond_id: Int,
+  landowner_id: Int,
+  first_day: Day,
+  last_day: Day,
+  percent: Percent = 0,
+  per_pound: UnitPrice = 0,
+}
+
+data Lease is Json, Row { id: Id<Leases>, details: format.Flat<Details> }
+data Editable is Row { id: Int, details: Details }
+
+fn list_leases(reader: Reader, paging: owned.Wanted<100>) -> Page<Lease> {
+  db.page<Lease>(access.visible_leases(reader), "id", paging.page())
+}
+
+fn add_lease(farmer: Farmer, edit tx: Tx, new: Details) -> Created<Lease> {
+  check_details(edit tx, farmer, new)
+  Created(row.required(tx.execute_one<Lease>("""
+    insert into {access.leases_to_manage(farmer)} (
+      pond_id, landowner_id, first_day, last_day, percent, per_pound)
+    values (
+      {new.pond_id}, {new.landowner_id}, {new.first_day}, {new.last_day}, {new.percent},
+      {new.per_pound})
+    returning *
+    """)))
+}
+
+fn correct_lease(farmer: Farmer, edit tx: Tx, id: Int, patch: http.Patch<Details>) -> Lease {
+  leases = access.leases_to_manage(farmer)
+  lease = error.found(tx.find<Editable>(leases, id))
+  details = patch.applied_to(lease.details)
+  check_details(edit tx, farmer, details)
+  tx.save(leases, lease, Editable { id, details })
+  row.required(tx.find<Lease>(leases, id))
+}
+
+fn remove_lease(farmer: Farmer, edit tx: Tx, id: Int) {
+  tx.must_change("delete from {access.leases_to_manage(farmer)} where id = {id}")
+}
+
+fn check_details(edit tx: Tx, farmer: Farmer, details: Details) {
+  if details.last_day < details.first_day {
+    fail error.with_field(error.bad_request("is before the first day"), "last_day")
+  }
+
+  ponds = access.ponds_to_manage(farmer)
+  if tx.one<Int>("select id from {ponds} where id = {details.pond_id}") is none {
+    fail error.with_field(error.bad_request("isn't a pond"), "pond_id")
+  }
+
+  accounts.check_is_landowner(edit tx, farmer.reader(), details.landowner_id)
+}
