@@ -11,7 +11,9 @@ import server/http { SignedIn }
 import server/row_ids
 import server/tables
 import server/verbs { NoDatabase }
+import ./amounts { Pounds, Quantity }
 import ./outcomes { Facts }
+import ./rent
 
 // ## Callers
 
@@ -269,11 +271,48 @@ pub fn leases_to_manage(_: Farmer) -> sql.Writable<Leases, sql.Everyone> { Lease
 
 // ## Reports
 
-// The reader's runs, each with its own prices and shares and nothing else of those tables.
-pub fn run_facts(reader: Reader) -> sql.Rows<Facts> {
-  (runs, prices) = (reader.person.runs(), Prices.rows())
+data SoldRun is Row {
+  id: Int,
+  pond_id: Int,
+  day: Date,
+  boat: Int,
+  bait: Text,
+  water_f: Int?,
+  traps: Int,
+  sacks: Int,
+  bait_pounds: Quantity,
+  fuel_gallons: Quantity,
+  labor_hours: Quantity,
+  sacks_sold: Int,
+  pounds: Pounds,
+  sold: rent.Basis,
+  landowner_id: Int?,  // of the lease that covers it, who may no longer have the pond
+}
+
+// No two leases of a pond share a day, so each run is here once. To save time, a load is only
+// looked up if the run's share of it fetched nothing.
+fn with_sales_and_lease(runs: sql.Rows<Runs>) -> sql.Rows<SoldRun> {
   """
-    select run.*, sold.*,
+    select run.*, sold.*, lease.landowner_id,
+      coalesce(lease.percent, 0) as percent, coalesce(lease.per_pound, 0) as per_pound
+    from {runs}
+    left join {Leases.rows()}
+      on lease.pond_id = run.pond_id and run.day between lease.first_day and lease.last_day,
+    lateral (
+      select coalesce(sum(share.sacks), 0) as sacks_sold,
+        coalesce(sum(share.pounds), 0) as pounds, coalesce(sum(share.revenue), 0) as revenue,
+        coalesce(sum(share.pounds) filter (where share.revenue > 0
+          or (select load.revenue from {Loads.rows()} where load.id = share.load_id) > 0
+        ), 0) as paid_pounds
+      from {Shares.rows()} where share.run_id = run.id) sold
+    """
+}
+
+// The reader's runs, each with its own prices, shares and lease and nothing else of those tables.
+pub fn run_facts(reader: Reader) -> sql.Rows<Facts> {
+  (runs, prices) = (with_sales_and_lease(reader.person.runs()), Prices.rows())
+  """
+    select run.*,
       (select max(earlier.day) from {Runs.rows()} earlier
         where earlier.pond_id = run.pond_id and earlier.day < run.day) as previous_day,
       (select price from {prices} where item = run.bait and from_day <= run.day
@@ -282,9 +321,6 @@ pub fn run_facts(reader: Reader) -> sql.Rows<Facts> {
         order by from_day desc limit 1) as fuel_price,
       (select price from {prices} where item = 'labor' and from_day <= run.day
         order by from_day desc limit 1) as labor_price
-    from {runs}, lateral (
-      select coalesce(sum(share.sacks), 0) as sacks_sold,
-        coalesce(sum(share.pounds), 0) as pounds, coalesce(sum(share.revenue), 0) as revenue
-      from {Shares.rows()} where share.run_id = run.id) sold
+    from {runs} run
     """
 }

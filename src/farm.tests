@@ -108,6 +108,15 @@ pub fn sell(
   farmer().post("/loads", ticket(runs, pounds, price, day))
 }
 
+pub fn march(day: Int) -> Text { "2026-03-{day.zero_pad(2)}" }
+
+// Logs a run that costs $100, and sells it for $140 in a load of its own. Returns the run's id.
+pub fn good_run(pond_id: Int, day: Str) -> Int {
+  id = Trip { pond_id, day }.log()
+  expect sell([(id, 4)], 140, price: 1, day: march(31)).status() == 201
+  id
+}
+
 // A lease to add. With these defaults it covers March 2026, and leaves its terms out.
 pub data Lease is Json {
   pond_id: Int,

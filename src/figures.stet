@@ -6,7 +6,7 @@ import json { Json }
 import ./amounts { Pounds, Usd }
 import ./outcomes { Outcome }
 
-// While sacks are unsold, the margin has their costs but not their revenue.
+// While sacks are unsold, the margin has their costs but not their revenue or their rent.
 pub data Totals {
   runs: Int = 0,
   traps: Int = 0,
@@ -18,6 +18,7 @@ pub data Totals {
   bait_cost: Usd = 0,
   fuel_cost: Usd = 0,
   labor_cost: Usd = 0,
+  rent: Usd = 0,
   margin: Usd = 0,
 }
 
@@ -37,6 +38,7 @@ fn totals_of(runs: [Outcome]) -> Totals {
     bait_cost: Usd.units(runs.sum(run => run.bait_cost.units)),
     fuel_cost: Usd.units(runs.sum(run => run.fuel_cost.units)),
     labor_cost: Usd.units(runs.sum(run => run.labor_cost.units)),
+    rent: Usd.units(runs.sum(run => run.rent.units)),
     margin: Usd.units(runs.sum(run => run.margin.units)),
   }
 }
@@ -53,6 +55,7 @@ fn Totals.plus(self, other: Totals) -> Totals {
     bait_cost: @bait_cost + other.bait_cost,
     fuel_cost: @fuel_cost + other.fuel_cost,
     labor_cost: @labor_cost + other.labor_cost,
+    rent: @rent + other.rent,
     margin: @margin + other.margin,
   }
 }
@@ -158,8 +161,8 @@ pub fn per(hundredths: Int, count: Int) -> Rate? {
 
 // ## What's proved
 
-// Every total is the sum of its runs', the margin is the revenue less all three costs, and every
-// rate is one sum over another.
+// Every total is the sum of its runs', the margin is the revenue less all three costs and the rent,
+// and every rate is one sum over another.
 pub spec fn are_figures_of(figures: Figures, runs: [Outcome]) -> Bool {
   opaque
   (rates, settled, timed) = (figures.rates, sold_out(runs), with_days(runs))
@@ -200,11 +203,13 @@ spec fn adds_up(totals: Totals, runs: [Outcome]) -> Bool {
     and totals.bait_cost.units == runs.sum(run => run.bait_cost.units)
     and totals.fuel_cost.units == runs.sum(run => run.fuel_cost.units)
     and totals.labor_cost.units == runs.sum(run => run.labor_cost.units)
+    and totals.rent.units == runs.sum(run => run.rent.units)
     and totals.margin.units == margin_of(runs)
 }
 
 spec fn is_net_of_costs(totals: Totals) -> Bool {
-  totals.margin == totals.revenue - totals.bait_cost - totals.fuel_cost - totals.labor_cost
+  totals.margin
+    == totals.revenue - totals.bait_cost - totals.fuel_cost - totals.labor_cost - totals.rent
 }
 
 // Whether `rate` is `hundredths / 100 / count` to its four places, or none for a count of zero.

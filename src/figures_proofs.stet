@@ -51,4 +51,5 @@ proof fn margins_add_up(runs: [Outcome]) {
       - runs.sum(run => run.bait_cost.units)
       - runs.sum(run => run.fuel_cost.units)
       - runs.sum(run => run.labor_cost.units)
+      - runs.sum(run => run.rent.units)
 }

@@ -4,8 +4,9 @@ import sql { Row }
 import time { Date }
 import ./amounts { Boat, Fahrenheit, Pounds, Quantity, Sacks, Traps, UnitPrice, Usd, cost_of }
 import ./calendar
+import ./rent { Basis }
 
-// All that's recorded about a run, with the prices that held on its day.
+// All that's recorded about a run, with the prices and the lease that held on its day.
 pub data Facts is Row {
   id: Int,
   pond_id: Int,
@@ -24,7 +25,7 @@ pub data Facts is Row {
   labor_price: UnitPrice,
   sacks_sold: Sacks,
   pounds: Pounds,
-  revenue: Usd,
+  sold: Basis,
 }
 
 // A season is at most 366 days long.
@@ -46,8 +47,9 @@ pub data Outcome {
   bait_cost: Usd,
   fuel_cost: Usd,
   labor_cost: Usd,
+  rent: Usd,
   margin: Usd,
-} where @margin == @revenue - @bait_cost - @fuel_cost - @labor_cost
+} where @margin == @revenue - @bait_cost - @fuel_cost - @labor_cost - @rent
 
 pub Outcome is Json { writes_null = true }
 
@@ -70,14 +72,17 @@ pub fn outcome_of(run: Facts) -> Outcome {
   claim result.bait_cost == cost_of(run.bait_pounds, run.bait_price)
   claim result.fuel_cost == cost_of(run.fuel_gallons, run.fuel_price)
   claim result.labor_cost == cost_of(run.labor_hours, run.labor_price)
-  claim result.margin == run.revenue - result.bait_cost - result.fuel_cost - result.labor_cost
+  claim result.rent == run.sold.rent()
+  claim result.margin
+    == run.sold.revenue - result.bait_cost - result.fuel_cost - result.labor_cost - result.rent
 
   // A run never seems to have earned more than it sold for.
-  claim result.revenue == run.revenue and result.margin <= run.revenue
+  claim result.revenue == run.sold.revenue and result.margin <= run.sold.revenue
 
   bait_cost = cost_of(run.bait_pounds, run.bait_price)
   fuel_cost = cost_of(run.fuel_gallons, run.fuel_price)
   labor_cost = cost_of(run.labor_hours, run.labor_price)
+  rent = run.sold.rent()
   Outcome {
     run_id: run.id,
     pond_id: run.pond_id,
@@ -90,11 +95,12 @@ pub fn outcome_of(run: Facts) -> Outcome {
     sacks: run.sacks,
     unsold_sacks: run.sacks - run.sacks_sold,
     pounds: run.pounds,
-    revenue: run.revenue,
+    revenue: run.sold.revenue,
     bait_cost,
     fuel_cost,
     labor_cost,
-    margin: run.revenue - bait_cost - fuel_cost - labor_cost,
+    rent,
+    margin: run.sold.revenue - bait_cost - fuel_cost - labor_cost - rent,
   }
 }
 

@@ -19,7 +19,8 @@ test "a run's margin is its share of each load, less what it cost on its day" {
     expect report.json_at("items.0")
       == `{"run_id":1,"pond_id":1,"day":"2027-02-20","boat":1,"bait":"shad","water_f":62,`
         + `"days_in_water":null,"traps":400,"sacks":6,"unsold_sacks":1,"pounds":165.00,`
-        + `"revenue":390.00,"bait_cost":60.00,"fuel_cost":18.00,"labor_cost":32.00,"margin":280.00}`
+        + `"revenue":390.00,"bait_cost":60.00,"fuel_cost":18.00,"labor_cost":32.00,"rent":0.00,`
+        + `"margin":280.00}`
     expect report.json_at("items.1.margin") == "180.00"
   })
 }

@@ -31,6 +31,7 @@ pub fn run(
     bait_cost: 50,
     fuel_cost: 18,
     labor_cost: 32,
+    rent: 0,
     margin,
   }
 }

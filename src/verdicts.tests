@@ -2,7 +2,7 @@
 import keys
 import server/scenarios { Reply }
 import ./amounts { Quantity }
-import ./farm { Trip, add_pond, farmer, sell, with_farm }
+import ./farm { Trip, add_pond, farmer, march, sell, with_farm }
 
 with scenarios
 with Keys, KeyChecks = farm.test_keys()
@@ -16,8 +16,6 @@ fn with_pond(scene: fn()) {
     scene()
   })
 }
-
-fn march(day: Int) -> Text { "2026-03-{day.zero_pad(2)}" }
 
 // Returns the run's id.
 fn land(day: Int, sacks: Int, boat: Int = 1) -> Int {

@@ -16,10 +16,12 @@ from farm import call, get, get_all, server
 VERDICTS = ["worth_running", "too_few_runs", "not_paying"]
 DIMENSIONS = ["pond", "bait", "water", "days"]
 BOATS = [1, 2, 20]
+# Every lease has either long ended or lasts until this day, so it doesn't matter what today is.
+FOR_GOOD = date(2999, 12, 31)
 Person = namedtuple("Person", "id role token")
 
 rng = random.Random(2027)
-ponds, prices, runs, loads = {}, {}, {}, {}
+ponds, prices, runs, loads, leases = {}, {}, {}, {}, {}
 
 
 def amount(low, high, places=2):
@@ -94,11 +96,11 @@ def log_runs(first_day):
 
 
 def draw_load(parts):
-    sacks = sum(part["sacks"] for part in parts)
+    sacks, is_dead = sum(part["sacks"] for part in parts), rng.random() < 0.1
     return {
         "day": max(runs[part["run_id"]]["day"] for part in parts), "buyer": "Guidry", "runs": parts,
         "grades": [
-            {"grade": grade, "pounds": amount(10 * sacks, 20 * sacks), "price": amount(0.5, 2.5, 3)}
+            {"grade": grade, "pounds": amount(10 * sacks, 20 * sacks), "price": 0 if is_dead or rng.random() < 0.05 else amount(0.5, 2.5, 3)}
             for grade in rng.sample(["jumbo", "large", "medium", "peeler"], 2)
         ],
     }
@@ -120,6 +122,16 @@ def sell_until(runs_left):
             del loads[removed]
 
 
+def draw_lease():
+    first_day = date(rng.choice([2025, 2026]), 8, 1) + timedelta(rng.randint(-10, 70))
+    last_day = rng.choice([first_day + timedelta(rng.randint(0, 30))] * 4 + [FOR_GOOD])
+    return {
+        "pond_id": rng.choice(list(ponds)), "landowner_id": someone("landowner").id,
+        "first_day": first_day, "last_day": last_day,
+        "percent": rng.choice([0, amount(0, 30)]), "per_pound": rng.choice([0, amount(0, 0.2, 3)]),
+    }
+
+
 # ## Corrections
 # Each is made in the model first. The server has to refuse just those that break a rule there.
 
@@ -139,6 +151,17 @@ def broken_rule():
     for run in runs.values():
         if not {run["bait"], "fuel", "labor"} <= {item for item, day in prices if day <= run["day"]}:
             return "no price"
+    return broken_lease_rule(list(leases.values()))
+
+
+def broken_lease_rule(all_leases):
+    for at, lease in enumerate(all_leases):
+        if lease["last_day"] == FOR_GOOD and lease["landowner_id"] != ponds[lease["pond_id"]]["landowner_id"]:
+            return "not the pond's landowner"
+        for other in all_leases[:at]:
+            share_a_day = max(lease["first_day"], other["first_day"]) <= min(lease["last_day"], other["last_day"])
+            if other["pond_id"] == lease["pond_id"] and share_a_day:
+                return "two leases in a day"
 
 
 def attempt(person, method, path, body, table, key, new):
@@ -187,11 +210,37 @@ def remove_price():
     return attempt(someone("office"), "DELETE", f"/prices/{item}/{day}", None, prices, (item, day), None)
 
 
+def add_lease():
+    lease = draw_lease()
+    refusal = broken_lease_rule([*leases.values(), lease])
+    reply = send(someone("farmer"), "POST", "/leases", lease, 409 if refusal else 201)
+    if not refusal:
+        leases[reply["id"]] = lease
+    return refusal or "POST leases as farmer"
+
+
+def correct_lease():
+    farmer, id = someone("farmer"), rng.choice(list(leases))
+    if rng.random() < 0.15:
+        return attempt(farmer, "DELETE", f"/leases/{id}", None, leases, id, None)
+    changes = dict(rng.sample(list(draw_lease().items()), 2))
+    new = {**leases[id], **changes}
+    if new["last_day"] < new["first_day"]:
+        send(farmer, "PATCH", f"/leases/{id}", changes, 400)
+        return "ends before it begins"
+    return attempt(farmer, "PATCH", f"/leases/{id}", changes, leases, id, new)
+
+
 def change_landowners():
-    """Every pond passes to the next of the landowners, or to the farm itself."""
+    """Every pond passes to the next of the landowners, or to the farm itself, once its lease is ended."""
     owners = [None] + [person.id for person in people if person.role == "landowner"]
     for pond_id, pond in ponds.items():
         pond["landowner_id"] = owners[(owners.index(pond["landowner_id"]) + 1) % len(owners)]
+        for id, lease in leases.items():
+            if lease["pond_id"] == pond_id and lease["last_day"] == FOR_GOOD:
+                call("PATCH", f"/ponds/{pond_id}", {"landowner_id": pond["landowner_id"]}, [409])
+                lease["last_day"] = date(2026, 11, 30)
+                call("PATCH", f"/leases/{id}", {"last_day": lease["last_day"]})
         call("PATCH", f"/ponds/{pond_id}", {"landowner_id": pond["landowner_id"]})
 
 
@@ -215,7 +264,7 @@ def ticket_totals(load):
 
 def work_out_runs():
     for run_id, run in runs.items():
-        run.update(pounds=0, revenue=0, unsold_sacks=unsold(run_id))
+        run.update(pounds=0, dead_pounds=0, revenue=0, rent=0, owed_to=None, unsold_sacks=unsold(run_id))
         for cost, item, used in [("bait", run["bait"], "bait_pounds"), ("fuel", "fuel", "fuel_gallons"), ("labor", "labor", "labor_hours")]:
             since = max(day for name, day in prices if name == item and day <= run["day"])
             run[f"{cost}_cost"] = rounded(prices[item, since] * run[used], 2)
@@ -229,8 +278,15 @@ def work_out_runs():
         for name, whole in zip(["pounds", "revenue"], ticket_totals(load)):
             for run_id, share in shares(whole, load["runs"]).items():
                 runs[run_id][name] += share
+                if name == "pounds" and ticket_totals(load)[1] == 0:
+                    runs[run_id]["dead_pounds"] += share
     for run in runs.values():
-        run["margin"] = run["revenue"] - run["bait_cost"] - run["fuel_cost"] - run["labor_cost"]
+        for lease in leases.values():
+            if lease["pond_id"] == run["pond_id"] and lease["first_day"] <= run["day"] <= lease["last_day"]:
+                run["owed_to"] = lease["landowner_id"]
+                run["rent"] = rounded(Fraction(run["revenue"] * lease["percent"]) / 100, 2)
+                run["rent"] += rounded((run["pounds"] - run["dead_pounds"]) * lease["per_pound"], 2)
+        run["margin"] = run["revenue"] - run["bait_cost"] - run["fuel_cost"] - run["labor_cost"] - run["rent"]
 
 
 def total(some, name):
@@ -247,7 +303,7 @@ def figures(some):
 
     settled = [run for run in some if run["unsold_sacks"] == 0]
     timed, both = [run for run in some if run["days"]], [run for run in settled if run["days"]]
-    names = "traps sacks unsold_sacks pounds revenue bait_cost fuel_cost labor_cost margin".split()
+    names = "traps sacks unsold_sacks pounds revenue bait_cost fuel_cost labor_cost rent margin".split()
     return {
         "totals": {"runs": len(some), **{name: total(some, name) for name in names}},
         "settled_runs": len(settled),
@@ -352,6 +408,10 @@ def ponds_of(person):
     return [id for id, pond in ponds.items() if person.role != "landowner" or pond["landowner_id"] == person.id]
 
 
+def sees_account(person, landowner_id):
+    return person.role != "landowner" or person.id == landowner_id
+
+
 def check_lists(person):
     def check(path, expected):
         compare(f"{person.role} {path}", get_all(path, person.token), expected)
@@ -367,8 +427,12 @@ def check_lists(person):
         for id in latest
     ])
     if person.role != "hand":
-        money = "unsold_sacks pounds revenue bait_cost fuel_cost labor_cost margin"
+        money = "unsold_sacks pounds revenue bait_cost fuel_cost labor_cost rent margin"
         check("/reports/runs", [{"run_id": id, "days_in_water": runs[id]["days"], **fields(runs[id], money)} for id in latest])
+        check("/leases", [
+            {"id": id, **lease, "first_day": str(lease["first_day"]), "last_day": str(lease["last_day"])}
+            for id, lease in sorted(leases.items()) if sees_account(person, lease["landowner_id"])
+        ])
 
 
 def check_loads():
@@ -424,6 +488,8 @@ with server():
     # These stretches cross the start of a season, where mistakes are likeliest.
     log_runs(date(2025, 8, 1))
     log_runs(date(2026, 8, 1))
+    for _ in range(60):
+        add_lease()
     # First the office is behind with its loads, and then it catches up.
     sell_until(len(runs) / 2)
     check_everything()
@@ -437,7 +503,8 @@ with server():
 
     outcomes = Counter()
     for _ in range(2):
-        outcomes.update(step() for step in rng.choices([correct_run, correct_load, remove_price], [30, 10, 1], k=300))
+        steps = {correct_run: 30, correct_load: 10, remove_price: 1, add_lease: 5, correct_lease: 8}
+        outcomes.update(step() for step in rng.choices(list(steps), steps.values(), k=400))
         change_landowners()
         check_everything()
 
@@ -446,4 +513,6 @@ with server():
         "PATCH runs as hand", "PATCH runs as office", "DELETE runs as hand", "DELETE runs as office",
         "PUT loads as office", "DELETE prices as office", "not theirs to correct", "two runs in a day",
         "a sold run is gone", "sold before it was landed", "sold twice", "no price",
+        "POST leases as farmer", "PATCH leases as farmer", "DELETE leases as farmer",
+        "two leases in a day", "not the pond's landowner", "ends before it begins",
     }, outcomes
