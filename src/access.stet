@@ -60,7 +60,7 @@ pub Member is verbs.Caller<Text> {
   }
 }
 
-// Enters prices and loads.
+// Enters prices, loads and payments.
 pub check Office { person: Person }
 
 pub Office is verbs.Caller<Text> {
@@ -72,6 +72,8 @@ pub Office is verbs.Caller<Text> {
     Office { person: admit_roles(by, [:office, :farmer]) }
   }
 }
+
+pub fn Office.reader(self) -> Reader { Reader { person: @person } }
 
 // Logs runs.
 pub check Crew { person: Person }
@@ -90,7 +92,7 @@ pub fn Crew.id(self) -> Int { @person.id }
 
 pub fn Crew.member(self) -> Member { Member { person: @person } }
 
-// Reads reports and leases, which have money in them.
+// Reads reports, leases and payments, which have money in them.
 pub check Reader { person: Person }
 
 pub Reader is verbs.Caller<Text> {
@@ -247,7 +249,7 @@ pub fn sold_sacks(member: Member) -> sql.Rows<SoldSacks> {
     """
 }
 
-// ## Leases
+// ## Leases and payments
 
 pub type Leases {}
 Leases is tables.Shared { name = "lease" }
@@ -257,17 +259,28 @@ pub Leases is row_ids.Table {
   fn column() -> row_ids.Column { Leases.whole().ids_in("id") }
 }
 
-// A lease is seen by its own landowner, whoever has the pond now.
-pub fn visible_leases(reader: Reader) -> sql.Rows<Leases> {
-  all = Leases.rows().read_only()
-  if reader.person.role == :landowner {
-    all.where("landowner_id = {reader.person.id}")
-  } else {
-    all
-  }
+// A landowner's leases, payments and rent are theirs to see, whoever has the ponds now.
+fn Reader.own<T: sql.Named>(self, rows: sql.Rows<T>) -> sql.Rows<T> {
+  if @person.role == :landowner { rows.where("landowner_id = {@person.id}") } else { rows }
 }
 
+pub fn visible_leases(reader: Reader) -> sql.Rows<Leases> { reader.own(Leases.rows().read_only()) }
+
 pub fn leases_to_manage(_: Farmer) -> sql.Writable<Leases, sql.Everyone> { Leases.rows() }
+
+pub type Payments {}
+Payments is tables.Shared { name = "payment" }
+
+pub Payments is row_ids.Table {
+  Key = Int
+  fn column() -> row_ids.Column { Payments.whole().ids_in("id") }
+}
+
+pub fn visible_payments(reader: Reader) -> sql.Rows<Payments> {
+  reader.own(Payments.rows().read_only())
+}
+
+pub fn payments_to_enter(_: Office) -> sql.Writable<Payments, sql.Everyone> { Payments.rows() }
 
 // ## Reports
 
@@ -286,14 +299,14 @@ data SoldRun is Row {
   sacks_sold: Int,
   pounds: Pounds,
   sold: rent.Basis,
-  landowner_id: Int?,  // of the lease that covers it, who may no longer have the pond
+  lease_id: Int?,  // of the lease that covers it
 }
 
 // No two leases of a pond share a day, so each run is here once. To save time, a load is only
 // looked up if the run's share of it fetched nothing.
 fn with_sales_and_lease(runs: sql.Rows<Runs>) -> sql.Rows<SoldRun> {
   """
-    select run.*, sold.*, lease.landowner_id,
+    select run.*, sold.*, lease.id as lease_id,
       coalesce(lease.percent, 0) as percent, coalesce(lease.per_pound, 0) as per_pound
     from {runs}
     left join {Leases.rows()}
@@ -322,5 +335,34 @@ pub fn run_facts(reader: Reader) -> sql.Rows<Facts> {
       (select price from {prices} where item = 'labor' and from_day <= run.day
         order by from_day desc limit 1) as labor_price
     from {runs} run
+    """
+}
+
+pub data LeasedPond is Row { landowner_id: Int, id: Int, name: Text }
+
+// A pond is here once for each landowner who has had a lease of it.
+pub fn leased_ponds(reader: Reader) -> sql.Rows<LeasedPond> {
+  """
+    select distinct lease.landowner_id, pond.id, pond.name
+    from {visible_leases(reader)} join {Ponds.rows()} on pond.id = lease.pond_id
+    """
+}
+
+pub data LeasedRun is Row {
+  landowner_id: Int,
+  pond_id: Int,
+  day: Date,
+  unsold_sacks: Int,
+  pounds: Pounds,
+  sold: rent.Basis,
+}
+
+// The runs that the reader's leases cover, without how they were run or what they cost.
+pub fn leased_runs(reader: Reader) -> sql.Rows<LeasedRun> {
+  """
+    select lease.landowner_id, run.pond_id, run.day, run.sacks - run.sacks_sold as unsold_sacks,
+      run.pounds, run.revenue, run.paid_pounds, run.percent, run.per_pound
+    from {with_sales_and_lease(Runs.rows().read_only())} run
+    join {visible_leases(reader)} on lease.id = run.lease_id
     """
 }

@@ -206,5 +206,17 @@ pub Migrations is db.Schema {
         """,
       message: "That pond has a lease with its landowner that hasn't ended.",
     ),
+    db.step(
+      "create_payment",
+      """
+        create table payment (
+          id bigserial primary key,
+          landowner_id bigint not null references account,
+          day date not null,
+          amount numeric(19, 2) not null check (amount > 0));
+        create index payment_by_day on payment (day, id);
+        create index payment_by_landowner on payment (landowner_id, day, id)
+        """,
+    ),
   ]
 }

@@ -133,3 +133,11 @@ pub fn Lease.post(self, client: TestClient = farmer()) -> Reply {
 
 // Returns the lease's id.
 pub fn Lease.add(self) -> Int { @post().int_at("id") }
+
+// `amount` is JSON, so that it can be one that isn't allowed.
+pub fn pay(landowner_id: Int, day: Str, amount: Str, client: TestClient = farmer()) -> Reply {
+  client.post(
+    "/payments",
+    "\{\"landowner_id\":{landowner_id},\"day\":\"{day}\",\"amount\":{amount}}",
+  )
+}

@@ -18,6 +18,7 @@ import ./prices
 import ./runs
 import ./loads
 import ./leases
+import ./payments
 import ./reports
 
 // Only so many requests at once may read runs in bulk, since each holds a connection for seconds.
@@ -30,6 +31,7 @@ fn add_routes(edit router: http.Router<Text>) {
   runs.add_routes(edit router)
   loads.add_routes(edit router)
   leases.add_routes(edit router)
+  payments.add_routes(edit router)
   reports.add_routes(edit router)
   router.health("/healthz", () => true)
 }

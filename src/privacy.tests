@@ -34,6 +34,8 @@ const office_writes: List<Str> = [
   "POST /leases",
   "PATCH /leases/:id",
   "DELETE /leases/:id",
+  "POST /payments",
+  "DELETE /payments/:id",
 ]
 
 const staff_writes: List<Str> =
