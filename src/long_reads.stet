@@ -8,7 +8,7 @@ pub type Kind = report | unsold_runs
 
 const at_once = 4
 
-// Enough for one of each report, and it leaves a turn for someone else.
+// This leaves a turn for someone else.
 const at_once_for_one_person = 3
 
 const longest_wait = 1m

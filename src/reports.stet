@@ -10,9 +10,10 @@ import server/db { Page, Tx }
 import server/http
 import server/owned
 import server/verbs { Verbs }
-import ./access { Reader }
+import ./access { Landowner, Reader }
 import ./calendar { Day }
 import ./groups { Dimension, Group, Groups }
+import ./ledger { Statement }
 import ./long_reads
 import ./outcomes { Facts, Outcome }
 import ./ranking { Standing }
@@ -33,6 +34,10 @@ pub fn add_routes(edit router: http.Router<Text>) {
 
     slow.read("GET /reports/season", (reader: Reader, period: Period) => {
       snapshot_in_turn(tx => report_season(reader, edit tx, period))
+    })
+
+    slow.read("GET /reports/rent", (reader: Reader, period: Period) => {
+      snapshot_in_turn(tx => report_rent(reader, edit tx, period))
     })
   })
 }
@@ -192,6 +197,20 @@ fn report_season(reader: Reader, edit tx: Tx, period: Period) -> SeasonReport {
   }
 
   SeasonReport { season: calendar.season_of(as_of), as_of, total: total.compare(), ponds }
+}
+
+data RentReport is Json { season: Int, as_of: Date, landowners: List<Statement> }
+
+fn report_rent(reader: Reader, edit tx: Tx, period: Period) -> RentReport {
+  as_of = period.last_day()
+  landowners = read_landowners(edit tx, reader)
+    .map(landowner => { ledger.statement(edit tx, reader, landowner, as_of) })
+
+  RentReport { season: calendar.season_of(as_of), as_of, landowners }
+}
+
+fn read_landowners(edit tx: Tx, reader: Reader) -> List<Landowner> {
+  tx.all<Landowner>("select * from {access.landowners(reader)} landowner order by id")
 }
 
 data Pond is sql.Row { id: Int, name: Text }

@@ -11,7 +11,7 @@ from concurrent.futures import ThreadPoolExecutor
 sys.dont_write_bytecode = True
 from farm import call, server
 
-LONG_READS = ["/reports/ponds", "/reports/season", "/reports/groups", "/runs?unsold=true"]
+LONG_READS = ["/reports/ponds", "/reports/season", "/reports/groups", "/reports/rent", "/runs?unsold=true"]
 CONNECTIONS = 16
 PSQL = ["psql", "-qAt", "-v", "ON_ERROR_STOP=1", os.environ["DATABASE_URL"]]
 
@@ -58,6 +58,8 @@ with server():
     call("POST", "/ponds", {"name": "North"})
     offices = [add_person("office") for _ in range(CONNECTIONS)]
     landowner = add_person("landowner")
+    lessor = call("POST", "/accounts", {"name": "Ann", "role": "landowner"})[1]["id"]
+    call("POST", "/leases", {"pond_id": 1, "landowner_id": lessor, "first_day": "2026-03-01", "last_day": "2026-03-31"})
 
     # However many people ask for them, other reads and writes go on.
     for paths in [[path] for path in LONG_READS] + [LONG_READS]:

@@ -1,0 +1,148 @@
+// Statements as they're sent. Days are in March 2026, and every run costs $100 before rent.
+import keys
+import tasks
+import server/scenarios { Reply, TestClient }
+import ./farm {
+  Lease, Person, Trip, add_person, add_pond, farmer, good_run, march, pay, sell, with_farm,
+}
+
+with scenarios
+with Keys, KeyChecks = farm.test_keys()
+
+// Ann has pond 1. The scene is given a lease of it for March, to set the terms of.
+fn with_pond(scene: fn(Lease, Person, Person)) {
+  with_farm(() => {
+    (ann, bo) = (add_person("ann", "landowner"), add_person("bo", "landowner"))
+    scene(Lease { pond_id: add_pond("North", ann.id), landowner_id: ann.id }, ann, bo)
+  })
+}
+
+fn report(client: TestClient, as_of: Str = "2026-03-31") -> Reply {
+  client.get("/reports/rent?as_of={as_of}")
+}
+
+// Some fields of a landowner's own statement, which has to be the only one that they get.
+fn fields(person: Person, names: Str, as_of: Str = "2026-03-31") -> Text {
+  reply = report(person.client, as_of)
+  expect reply.int_at("landowners.size") == 1
+  expect reply.int_at("landowners.0.landowner_id") == person.id
+  names.split(' ').map(name => reply.json_at("landowners.0.{name}")).join(" ")
+}
+
+test "each landowner is owed rent on their own part of a mixed load" {
+  with_pond((lease, ann, bo) => {
+    (south, home) = (add_pond("South", bo.id), add_pond("Home"))
+    _ = Lease { ..lease, percent: 20 }.add()
+    _ = Lease { pond_id: south, landowner_id: bo.id, per_pound: 0.10 }.add()
+    parts = [(1, 3), (south, 2), (home, 2)].map(
+      ((pond_id, sacks)) => (Trip { pond_id, day: march(10), sacks }.log(), sacks)
+    )
+    _ = sell(parts, 250)
+
+    expect report(add_person("oz", "office").client).body.trim()
+      == `{"season":2026,"as_of":"2026-03-31","landowners":[`
+        + `{"landowner_id":2,"name":"ann","brought_forward":0.00,"ponds":[{"pond_id":1,`
+        + `"name":"North","unsold_sacks":0,"pounds":107.14,"revenue":214.28,"rent":42.86}],`
+        + `"rent":42.86,"paid":0.00,"balance":42.86},`
+        + `{"landowner_id":3,"name":"bo","brought_forward":0.00,"ponds":[{"pond_id":2,`
+        + `"name":"South","unsold_sacks":0,"pounds":71.43,"revenue":142.86,"rent":7.14}],`
+        + `"rent":7.14,"paid":0.00,"balance":7.14}]}`
+    season = farmer().get("/reports/season?as_of=2026-03-31")
+    expect season.json_at("total.this_season.totals.rent") == "50.00"
+    expect season.json_at("total.this_season.totals.margin") == "150.00"
+
+    expect fields(ann, "rent") == "42.86"
+    expect ann.client.get("/leases").int_at("items.size") == 1
+    expect report(add_person("hal", "hand").client).status() == 403
+  })
+}
+
+test "a landowner who has lost a pond keeps the runs of their own lease's days" {
+  with_pond((lease, ann, bo) => {
+    hers = Lease { ..lease, last_day: "2999-12-31", percent: 20 }.add()
+    for day in [5, 20] { _ = good_run(1, march(day)) }
+    expect farmer().patch("/leases/{hers}", `{"last_day":"2026-03-15"}`).status() == 200
+    expect farm.give_pond(1, bo.id).status() == 200
+    _ = Lease {
+      pond_id: 1,
+      landowner_id: bo.id,
+      first_day: march(16),
+      last_day: "2999-12-31",
+      percent: 10,
+    }.add()
+
+    expect fields(ann, "ponds.size ponds.0.pounds ponds.0.revenue rent") == "1 140.00 140.00 28.00"
+    expect ann.client.get("/reports/runs").int_at("items.size") == 0
+    expect fields(bo, "rent") == "14.00"
+    runs = bo.client.get("/reports/runs")
+    expect [0, 1].map(at => runs.json_at("items.{at}.rent")) == ["14.00", "28.00"]
+
+    // And she can still be paid for them.
+    expect pay(ann.id, march(31), "28.01").status() == 409
+    expect pay(ann.id, march(31), "28").status() == 201
+  })
+}
+
+test "a statement follows payments and corrections, and its balance can go below 0" {
+  with_pond((lease, ann, bo) => {
+    _ = Lease { ..lease, percent: 25 }.add()
+    for day in [1, 3, 5, 7] { _ = good_run(1, march(day)) }
+    expect pay(ann.id, march(10), "100").status() == 201
+    replies = tasks.map_index(2, _ => pay(ann.id, march(12), "40"))
+    expect replies.map(reply => reply.status()).sorted() == [201, 409]
+    expect fields(ann, "rent paid balance") == "140.00 140.00 0.00"
+    expect fields(ann, "rent paid balance", march(7)) == "140.00 0.00 140.00"
+    expect fields(ann, "rent paid balance", march(6)) == "105.00 0.00 105.00"
+    expect fields(ann, "paid", march(10)) == "100.00"
+    expect fields(bo, "ponds balance") == "[] 0.00"
+
+    expect farmer().delete("/loads/4").status() == 204
+    expect fields(ann, "ponds.0.unsold_sacks ponds.0.rent balance") == "4 105.00 -35.00"
+    expect pay(ann.id, march(12), "0.01").status() == 409
+    latest = farmer().get("/payments").int_at("items.0.id")
+    expect farmer().delete("/payments/{latest}").status() == 204
+    expect fields(ann, "balance") == "5.00"
+  })
+}
+
+test "rent less payments from earlier seasons is brought forward" {
+  with_pond((lease, ann, _) => {
+    _ = Lease { ..lease, first_day: "2025-03-01", percent: 25 }.add()
+    for day in ["2025-03-10", "2026-03-10"] { _ = good_run(1, day) }
+    expect pay(ann.id, "2025-08-31", "20").status() == 201
+    expect pay(ann.id, "2025-09-01", "10").status() == 201
+
+    names = "brought_forward ponds.size rent paid balance"
+    expect fields(ann, names) == "15.00 1 35.00 10.00 40.00"
+    expect fields(ann, names, "2025-08-31") == "0.00 1 35.00 20.00 15.00"
+    expect fields(ann, names, "2999-12-31") == "40.00 0 0.00 0.00 40.00"
+    expect fields(ann, names, "2000-01-01") == "0.00 0 0.00 0.00 0.00"
+    expect ann.client.get("/reports/rent").text_at("as_of") == "2027-03-01"
+  })
+}
+
+test "a pond has one line for all its leases, even if its runs owe nothing" {
+  with_pond((lease, ann, _) => {
+    _ = Lease { ..lease, pond_id: add_pond("South", ann.id) }.add()
+    _ = Lease { ..lease, pond_id: add_pond("Idle", ann.id), percent: 50 }.add()
+    _ = Lease { ..lease, last_day: march(15), percent: 10 }.add()
+    _ = Lease { ..lease, first_day: march(16), percent: 20 }.add()
+    for (pond, day) in [(2, 1), (1, 15), (1, 16)] { _ = good_run(pond, march(day)) }
+    expect fields(ann, "ponds.size ponds.0.rent ponds.1.name ponds.1.rent")
+      == `2 42.00 "South" 0.00`
+  })
+}
+
+// Statements are read one after another, so that rent could otherwise be on both, or on neither.
+test "rent is on just one statement, even as its lease passes to another landowner" {
+  with_pond((lease, _, _) => {
+    _ = (Lease { ..lease, percent: 25 }.add(), good_run(1, march(1)))
+    replies = simulate(only: [], () => tasks.map_index(2, i => {
+      if i == 0 { farmer().patch("/leases/1", `{"landowner_id":3}`) } else { report(farmer()) }
+    }))
+
+    expect replies[0].status() == 200
+    expect [0, 1].map(at => replies[1].json_at("landowners.{at}.rent")).sorted()
+      == ["0.00", "35.00"]
+  })
+}
