@@ -6,6 +6,7 @@ import math
 import random
 import sys
 from collections import Counter, defaultdict, namedtuple
+from concurrent.futures import ThreadPoolExecutor
 from datetime import date, timedelta
 from decimal import Decimal
 from fractions import Fraction
@@ -21,7 +22,7 @@ FOR_GOOD = date(2999, 12, 31)
 Person = namedtuple("Person", "id role token")
 
 rng = random.Random(2027)
-ponds, prices, runs, loads, leases = {}, {}, {}, {}, {}
+ponds, prices, runs, loads, leases, payments = {}, {}, {}, {}, {}, {}
 
 
 def amount(low, high, places=2):
@@ -244,6 +245,47 @@ def change_landowners():
         call("PATCH", f"/ponds/{pond_id}", {"landowner_id": pond["landowner_id"]})
 
 
+# ## Payments
+# These go by the rent that `work_out_runs` last found.
+
+def owed(landowner_id):
+    rent = total([run for run in runs.values() if run["owed_to"] == landowner_id], "rent")
+    return rent - total([paid for paid in payments.values() if paid["landowner_id"] == landowner_id], "amount")
+
+
+def pay(landowner_id, amount):
+    """Returns the status."""
+    day = rng.choice([date(2025, 8, 22), date(2026, 8, 22)]) + timedelta(rng.randint(0, 20))
+    payment = {"landowner_id": landowner_id, "day": day, "amount": amount}
+    status, reply = call("POST", "/payments", payment, [201, 409], someone("farmer", "office").token)
+    if status == 201:
+        payments[reply["id"]] = payment
+    else:
+        assert reply["code"] == "more_than_owed", reply
+    return status
+
+
+def pay_landowners():
+    """Takes back half of each one's checks, and then pays exactly what they're owed."""
+    cent = Decimal("0.01")
+    for id in [person.id for person in people if person.role == "landowner"]:
+        for payment_id in [key for key, paid in payments.items() if paid["landowner_id"] == id][::2]:
+            send(someone("office"), "DELETE", f"/payments/{payment_id}", None, 204)
+            del payments[payment_id]
+        if owed(id) >= 1:
+            assert pay(id, owed(id) + cent) == 409
+            # There's enough for just three of these twelve.
+            with ThreadPoolExecutor(12) as pool:
+                checks = [{"landowner_id": id, "day": date(2026, 9, 1), "amount": rounded(owed(id) * 3 / 10, 2)}] * 12
+                replies = list(pool.map(lambda check: call("POST", "/payments", check, [201, 409]), checks))
+            assert sorted(status for status, _ in replies) == [201] * 3 + [409] * 9, replies
+            payments.update(sorted((reply["id"], checks[0]) for status, reply in replies if status == 201))
+            for _ in range(4):
+                assert pay(id, rounded(owed(id) / 3, 2)) == 201
+            assert pay(id, owed(id)) == 201
+        assert pay(id, max(owed(id), 0) + cent) == 409
+
+
 # ## What the server should say
 
 def shares(whole, parts):
@@ -388,6 +430,25 @@ def groups(some, by):
     return [{**dict(field(*part) for part in key), **figures(members[key])} for key in sorted(members)]
 
 
+def statement(landowner, as_of):
+    theirs = [run for run in runs.values() if run["owed_to"] == landowner.id]
+    checks = [paid for paid in payments.values() if paid["landowner_id"] == landowner.id]
+    earlier_runs, earlier_checks = ([row for row in rows if season(row["day"]) < season(as_of)] for rows in [theirs, checks])
+    brought_forward = total(earlier_runs, "rent") - total(earlier_checks, "amount")
+    so_far, paid = this_season(theirs, as_of), total(this_season(checks, as_of), "amount")
+    lines = [
+        {"pond_id": id, "name": ponds[id]["name"], **{
+            name: total([run for run in so_far if run["pond_id"] == id], name)
+            for name in ["unsold_sacks", "pounds", "revenue", "rent"]
+        }}
+        for id in sorted({run["pond_id"] for run in so_far})
+    ]
+    return {
+        "landowner_id": landowner.id, "name": landowner.role, "brought_forward": brought_forward, "ponds": lines,
+        "rent": total(so_far, "rent"), "paid": paid, "balance": brought_forward + total(so_far, "rent") - paid,
+    }
+
+
 def compare(where, reply, expected):
     """Fails at the first part of a reply that isn't exactly what the model expects."""
     if isinstance(reply, dict) and isinstance(expected, dict) and reply.keys() == expected.keys():
@@ -433,6 +494,11 @@ def check_lists(person):
             {"id": id, **lease, "first_day": str(lease["first_day"]), "last_day": str(lease["last_day"])}
             for id, lease in sorted(leases.items()) if sees_account(person, lease["landowner_id"])
         ])
+        check("/payments", [
+            {"id": id, **payments[id], "day": str(payments[id]["day"])}
+            for id in sorted(payments, key=lambda id: (payments[id]["day"], id))[::-1]
+            if sees_account(person, payments[id]["landowner_id"])
+        ])
 
 
 def check_loads():
@@ -459,6 +525,9 @@ def check_reports(person, as_of):
     ranked = sorted(for_each_pond(standing), key=place)
     check("ponds", ponds=ranked)
 
+    landowners = [other for other in people if other.role == "landowner" and sees_account(person, other.id)]
+    check("rent", landowners=[statement(landowner, as_of) for landowner in landowners])
+
     so_far = this_season(runs_of(visible), as_of)
     by, pond_id = rng.sample(DIMENSIONS, rng.randint(1, 3)), rng.choice(list(ponds))
     check("groups", groups=groups(so_far, DIMENSIONS))
@@ -469,6 +538,7 @@ def check_reports(person, as_of):
 
 def check_everything():
     work_out_runs()
+    pay_landowners()
     check_loads()
     for person in people:
         check_lists(person)
@@ -476,7 +546,7 @@ def check_everything():
     seen = set()
     for as_of in days:
         seen |= check_reports(someone("farmer", "office"), as_of) | check_reports(someone("landowner"), as_of)
-    assert seen == set(VERDICTS), seen
+    assert seen == set(VERDICTS) and payments, seen
 
 
 with server():
