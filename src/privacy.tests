@@ -5,7 +5,7 @@ import keys
 import server/scenarios { Reply }
 import server/two_worlds
 import ./amounts { Quantity, UnitPrice }
-import ./farm { Trip, add_person, add_pond, farmer, sell, set_price, with_farm }
+import ./farm { Lease, Trip, add_person, add_pond, farmer, pay, sell, set_price, with_farm }
 
 with scenarios
 with Keys, KeyChecks = farm.test_keys()
@@ -43,15 +43,28 @@ const staff_writes: List<Str> =
 
 fn usual(pond_id: Int) -> Trip { Trip { pond_id, day: "2027-02-20" } }
 
+// Leases the pond for all of those days, and not for a usual run's.
+fn lease(pond_id: Int, landowner_id: Int, percent: Quantity = 20) {
+  _ = Lease {
+    pond_id,
+    landowner_id,
+    first_day: days[0],
+    last_day: "2027-02-19",
+    percent,
+    per_pound: 0.05,
+  }.add()
+}
+
 fn lists() -> List<Text> {
   ["/ponds?limit=1", "/runs?limit=1", "/runs?unsold=true", "/baits?limit=1"]
+    + ["/leases?limit=1", "/payments?limit=1"]
     + [1, 2].map(pond => "/runs?pond_id={pond}")
 }
 
 fn reports() -> List<Text> {
   ["by=bait", "by=water", "by=days", "pond_id=1", "pond_id=2"].map(by => "/reports/groups?{by}")
     + ["limit=1", "pond_id=1", "pond_id=2"].map(filter => "/reports/runs?{filter}")
-    + ["ponds", "season", "groups"].map(name => "/reports/{name}?as_of=2026-03-01")
+    + ["ponds", "season", "groups", "rent"].map(name => "/reports/{name}?as_of=2026-03-01")
 }
 
 // Ids count up across the farm, so in this one her rows come first. See NOTES.md.
@@ -60,10 +73,14 @@ test "a landowner can't tell whether there are other ponds" {
   two_worlds.run(with_farm, except: staff_writes, worlds => {
     (ann, bo) = (add_person("ann", "landowner"), add_person("bo", "landowner"))
     hers = add_pond("North", ann.id)
-    _ = (work(usual(hers), 700), usual(hers).log())
+    lease(hers, ann.id)
+    _ = (work(usual(hers), 700), usual(hers).log(), pay(ann.id, days[0], "10"))
     _ = worlds.secretly(owner: farmer(), outsiders: [ann.client], () => {
       _ = Trip { pond_id: add_pond("Home"), day: "2027-02-19", bait: "pellets" }.log()
-      work(usual(add_pond("South", bo.id)), 1_500)
+      his = add_pond("South", bo.id)
+      lease(his, bo.id)
+      _ = work(usual(his), 1_500)
+      pay(bo.id, days[1], "25")
     })
 
     worlds.also_get(lists() + reports())
@@ -79,15 +96,18 @@ test "a landowner can't tell how another pond was run, or how it paid" {
       owner: bo.client,
       outsiders: [ann.client],
       () => {
+        lease(his, bo.id, percent: 35)
         _ = Trip { pond_id: his, day: "2027-02-19" }.log()
         work(usual(his), 1_500)
       },
       () => {
+        lease(his, bo.id, percent: 5)
         _ = farmer().patch("/ponds/{his}", `{"name":"East"}`)
         _ = Trip { pond_id: his, day: "2027-02-11", boat: 2, sacks: 0 }.log()
         work(Trip { ..usual(his), traps: 90, sacks: 1, bait: "pellets", water_f: 71 }, 9, 0.5)
       },
     )
+    lease(hers, ann.id)
     _ = (work(usual(hers), 700), usual(hers).log())
     worlds.also_get(lists() + reports())
   })
@@ -100,6 +120,14 @@ test "a landowner can't tell whose sacks were mixed with theirs, or how many" {
     (ann, bo) = (add_person("ann", "landowner"), add_person("bo", "landowner"))
     hers = usual(add_pond("North", ann.id)).log()
     his = Trip { ..usual(add_pond("South", bo.id)), sacks: 9 }.log()
+    _ = Lease {
+      pond_id: 1,
+      landowner_id: ann.id,
+      last_day: "2999-12-31",
+      percent: 20,
+      per_pound: 0.05,
+    }.add()
+
     _ = worlds.secretly_either(
       owner: bo.client,
       outsiders: [ann.client],
@@ -124,18 +152,45 @@ test "a landowner who has lost a pond can't tell what becomes of it" {
   })
 }
 
+test "a landowner who has lost a pond can't tell what was caught or paid outside their lease" {
+  set_time_limit(5m)
+  two_worlds.run(with_farm, except: staff_writes, worlds => {
+    (ann, bo) = (add_person("ann", "landowner"), add_person("bo", "landowner"))
+    lost = add_pond("South", ann.id)
+    lease(lost, ann.id)
+    _ = (work(usual(lost), 700), pay(ann.id, days[0], "10"))
+    expect farm.give_pond(lost, bo.id).status() == 200
+    _ = worlds.secretly(owner: bo.client, outsiders: [ann.client], () => {
+      _ = Lease {
+        pond_id: lost,
+        landowner_id: bo.id,
+        first_day: "2027-02-20",
+        last_day: "2999-12-31",
+        percent: 30,
+      }.add()
+
+      _ = sell(["2026-02-09", "2027-02-20"].map(day => (Trip { pond_id: lost, day }.log(), 3)), 210)
+      pay(bo.id, "2027-02-21", "25")
+    })
+
+    worlds.also_get(lists() + reports())
+  })
+}
+
 test "a hand can't tell what anything cost or sold for" {
   set_time_limit(5m)
   two_worlds.run(with_farm, except: office_writes, worlds => {
     hal = add_person("hal", "hand").client
-    (north, south) = (add_pond("North"), add_pond("South"))
+    ann = add_person("ann", "landowner")
+    (north, south) = (add_pond("North", ann.id), add_pond("South"))
     (sold, unsold) = (usual(north).log(hal), usual(south).log(hal))
     _ = worlds.secretly_either(
       owner: farmer(),
       outsiders: [hal],
       () => {
         for item in ["shad", "fuel", "labor"] { set_price(item, "2025-01-01", 0) }
-        _ = work(usual(north), 1_500, 4)
+        lease(north, ann.id)
+        _ = (work(usual(north), 1_500, 4), pay(ann.id, days[0], "10"))
         sell([(sold, 3)], 105, 3)
       },
       () => {
