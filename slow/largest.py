@@ -1,7 +1,7 @@
 #!/usr/bin/env python3
 """Runs a farm of the most ponds that the limits allow through the built server: 500, each run every
-day for two seasons, and then five of them by all 20 boats. It takes about four minutes, and needs
-psql, the built server in PROGRAM, a free port in PORT and an empty database in DATABASE_URL."""
+day for two seasons, and then five of them by all 20 boats. Last, one landowner leases them all.
+It takes about six minutes, and needs psql, the built server in PROGRAM, a free port in PORT and an empty database in DATABASE_URL."""
 import os
 import subprocess
 import sys
@@ -35,6 +35,15 @@ insert into run (pond_id, day, boat, traps, sacks, bait, bait_pounds, fuel_gallo
   select pond_id, date '2024-09-01' + n, boat, 100000, 0, 'shad', 92, 6, 2, 1
   from generate_series(0, 729) n, generate_series(1, 5) pond_id, generate_series(2, 20) boat;
 analyze run;
+"""
+
+# Each pond gets a lease for every month of both seasons, from the one landowner.
+LEASES = """
+insert into lease (pond_id, landowner_id, first_day, last_day, percent, per_pound)
+  select pond.id, account.id, month, month + interval '1 month - 1 day', 10, 0.05
+  from pond, account, generate_series(date '2024-09-01', '2026-08-01', '1 month') month
+  where account.role = 'landowner';
+analyze lease;
 """
 
 
@@ -103,3 +112,27 @@ with server() as process:
 
     groups = timed("GET", "/reports/groups?as_of=2026-08-31")["groups"]
     assert sum(group["totals"]["runs"] for group in groups) == season_runs
+
+    landowner_id = call("POST", "/accounts", {"name": "Ann", "role": "landowner"})[1]["id"]
+    fill(LEASES)
+    assert len(timed("GET", "/leases?limit=100")["items"]) == 100
+    assert len(timed("GET", "/reports/runs?limit=100")["items"]) == 100
+    total = timed("GET", "/reports/season?as_of=2026-08-31")["total"]
+    [statement] = timed("GET", "/reports/rent?as_of=2026-08-31")["landowners"]
+    assert len(statement["ponds"]) == 500
+    assert statement["brought_forward"] == total["last_season_whole"]["totals"]["rent"] == 500 * 365 * 35
+    assert statement["rent"] == total["this_season"]["totals"]["rent"]
+
+    # A check reads all of its landowner's runs. Of four at once for the whole balance, one is
+    # accepted, though runs are being logged meanwhile.
+    check = {"landowner_id": landowner_id, "day": "2026-09-01", "amount": statement["balance"]}
+    assert timed("POST", "/payments", {**check, "amount": check["amount"] + 1}, [409])["code"] == "more_than_owed"
+    with ThreadPoolExecutor(4) as pool:
+        checks = [pool.submit(timed, "POST", "/payments", check, [201, 409]) for _ in range(4)]
+        for pond_id in range(2, 7):
+            time.sleep(1)
+            timed("POST", "/runs", {
+                "pond_id": pond_id, "day": "2026-09-01", "traps": 400, "sacks": 4,
+                "bait": "shad", "bait_pounds": 92, "fuel_gallons": 6, "labor_hours": 2,
+            })
+        assert sorted(reply.result().get("code", "accepted") for reply in checks) == ["accepted"] + ["more_than_owed"] * 3

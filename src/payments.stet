@@ -14,11 +14,16 @@ import ./accounts
 import ./amounts { Usd }
 import ./calendar { Day }
 import ./ledger
+import ./long_reads
 
 pub fn add_routes(edit router: http.Router<Text>) {
   router.read("GET /payments", list_payments)
-  router.change("POST /payments", add_payment)
   router.change("DELETE /payments/:id", remove_payment)
+
+  // This reads every run that the landowner's leases have covered.
+  router.with(http.Options { time_limit: long_reads.time_limit }, slow => {
+    slow.change("POST /payments", add_payment)
+  })
 }
 
 type Amount = Usd where it > 0
