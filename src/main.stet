@@ -18,11 +18,13 @@ import ./prices
 import ./runs
 import ./loads
 import ./leases
+import ./ledger
 import ./payments
 import ./reports
 
-// Only so many requests at once may read runs in bulk, since each holds a connection for seconds.
+// Only so many reports at once may read runs in bulk, since each holds a connection for seconds.
 claim before db.Tx.all<Facts>(_, _) inside slots.run_when_free { true }
+claim before ledger.statement(_, _, _, _) inside slots.run_when_free { true }
 
 fn add_routes(edit router: http.Router<Text>) {
   accounts.add_routes(edit router)

@@ -3,7 +3,7 @@ import error
 import format
 import json { Json }
 import sql { Row }
-import server/db { Page, Tx }
+import server/db { Db, Page, Tx }
 import server/http { Created }
 import server/owned
 import server/row
@@ -37,6 +37,14 @@ fn list_payments(reader: Reader, paging: owned.Wanted<100>) -> Page<Payment> {
 
 // Transactions are serializable, so of two payments at once, one is run again and sees the other.
 fn add_payment(office: Office, edit tx: Tx, new: Check) -> Created<Payment> {
+  // A check is saved once, and only if this transaction found that its landowner is owed as much.
+  claim before save(_, _, saved) {
+    any ledger.owed(_, _, id) returned owed { id == saved.landowner_id and saved.amount <= owed }
+  }
+
+  claim save.calls.size <= 1
+  claim never uses Db.write except [save]
+
   calendar.check_has_come(new.day)
   accounts.check_is_landowner(edit tx, office.reader(), new.landowner_id)
   if new.amount > ledger.owed(edit tx, office.reader(), new.landowner_id) {

@@ -15,8 +15,28 @@ pub data Basis is Row {
 }
 
 pub fn Basis.rent(self) -> Usd {
-  // The exact amounts are in ten-thousandths and thousandths of a cent.
-  of_revenue = (@revenue.units * @percent.units + 5_000) / 10_000
-  by_weight = (@paid_pounds.units * @per_pound.units + 500) / 1_000
-  Usd.units(of_revenue + by_weight)
+  claim result == @rent_on_revenue() + @rent_on_pounds()
+
+  // A landowner never owes the farm, and is owed nothing with no lease or with nothing fetched.
+  claim result >= 0
+  claim if @percent == 0 and @per_pound == 0 or @revenue == 0 and @paid_pounds == 0 { result == 0 }
+
+  // Rounding never makes a share of the revenue more than all of it.
+  claim if @per_pound == 0 { result <= @revenue }
+
+  @rent_on_revenue() + @rent_on_pounds()
+}
+
+fn Basis.rent_on_revenue(self) -> Usd {
+  // The exact amount is in ten-thousandths of a cent. Half a cent rounds up.
+  claim -5_000 < result.units * 10_000 - @revenue.units * @percent.units <= 5_000
+
+  Usd.units((@revenue.units * @percent.units + 5_000) / 10_000)
+}
+
+fn Basis.rent_on_pounds(self) -> Usd {
+  // The exact amount is in thousandths of a cent. Half a cent rounds up.
+  claim -500 < result.units * 1_000 - @paid_pounds.units * @per_pound.units <= 500
+
+  Usd.units((@paid_pounds.units * @per_pound.units + 500) / 1_000)
 }

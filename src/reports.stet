@@ -202,9 +202,29 @@ fn report_season(reader: Reader, edit tx: Tx, period: Period) -> SeasonReport {
 data RentReport is Json { season: Int, as_of: Date, landowners: List<Statement> }
 
 fn report_rent(reader: Reader, edit tx: Tx, period: Period) -> RentReport {
+  claim if succeeds { period.is_reported_as(result.season, result.as_of) }
+
+  // Each landowner is listed once, in order, with their statement for that day.
+  claim if succeeds {
+    any read_landowners returned listed {
+      result.landowners.map(shown => shown.landowner_id) == listed.map(landowner => landowner.id)
+    }
+  }
+
+  claim if succeeds {
+    every shown in result.landowners {
+      any ledger.statement(_, _, _, day) returned made { made == shown and day == result.as_of }
+    }
+  }
+
   as_of = period.last_day()
-  landowners = read_landowners(edit tx, reader)
-    .map(landowner => { ledger.statement(edit tx, reader, landowner, as_of) })
+  var landowners = List<Statement>()
+  listed = read_landowners(edit tx, reader)
+  for at, landowner in listed {
+    invariant landowners.map(done => done.landowner_id) == listed[..at].map(done => done.id)
+
+    landowners.push(ledger.statement(edit tx, reader, landowner, as_of))
+  }
 
   RentReport { season: calendar.season_of(as_of), as_of, landowners }
 }
