@@ -52,7 +52,7 @@
 - Totals, rates and groups count each boat's run. For verdicts and intervals, a pond's runs of one
   day are added together and count as one run, which is settled once all of them are.
 - A run is recent if it's from the last 30 days. An interval needs three recent settled runs, which
-  covered their costs together. Breaking even counts, for a verdict too.
+  covered their costs together, rent included. Breaking even counts, for a verdict too.
 - The best interval has the most margin for each trap and day in the water. Of two that pay the same,
   the longer is recommended.
 - A pond is `too_few_runs` if it has fewer than three recent settled runs, or if more than half of
@@ -68,7 +68,8 @@
 - A lease covers its first and last days. Its `percent` is from 0 to 100, to two places, and its
   `per_pound` is a price. Both are 0 by default. An unknown pond, an account that isn't a landowner's
   or a last day before the first gets 400. A change to a lease or a pond that breaks rule 13 gets 409.
-- A lease that has ended may be with any landowner. Any of a lease's fields can be corrected.
+- A lease that has ended may be with any landowner, whose statement then has those days' runs. Any of
+  a lease's fields can be corrected.
 - A run goes by the lease that covers its pond on its day, whenever it's sold. With none, its rent is 0.
 - A run's rent is `percent` of all its revenue so far, plus `per_pound` for its pounds so far. Each of
   the two is rounded once, to the cent, half up. It can come to more than the run sold for.
