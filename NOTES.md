@@ -1,9 +1,12 @@
 # Notes
 
 ## Open questions
-- **Should a grade that's sold at $0 bear rent by the pound, if the rest of its load was paid for?**
-  It's taken that it does, since only "a load that fetched nothing" is let off. To keep dead pounds
-  out of the rent, enter them as a load of their own.
+- **May a landowner see the whole ticket of a load that also has sacks from other ponds?** It's taken
+  that they may not, since rule 6 stands, and the whole ticket would show what those ponds caught and
+  earned. They get the load in the office's form, but with only their own part of it (see below).
+- **Does rule 6's "average sack" include its grades?** It's taken that it does, so a landowner sees
+  each grade's price and their part of its pounds. That shows how a mixed load graded as a whole.
+  Leaving its grades out would tell them that it was mixed, and not what their crawfish sold as.
 
 ## Rules that must always hold
 1. Every pound and every cent of a load goes to one run, once, in proportion to its sacks.
@@ -27,6 +30,9 @@
     entered at once.
 13. Two leases of one pond never share a day, and a lease whose last day is today or later is with
     the pond's present landowner.
+14. Every sale of sacks from a landowner's ponds is in their list of loads, once.
+15. The shares that a landowner is shown for a run add up to that run's pounds and revenue in their
+    reports, to the cent.
 
 ## Other rules
 - A day is a date in Louisiana, from 2000 to 2999. A run, a load or a payment can't be dated in the
@@ -44,7 +50,19 @@
 - A load names each grade and each run once. Each grade's line is rounded to the cent, half up.
 - A hundredth of a pound or a cent that's left over goes to the run that lost the most by rounding,
   or else to the one that was logged first.
-- Sacks that die or are given away are entered as a load at a price of 0, so that their run settles.
+- Sacks that die or are given away are entered as a load of their own at a price of 0, so that their
+  run settles.
+- A landowner reads the loads with sacks from a pond that's theirs now, leased or not. Any other gets
+  404, like one that doesn't exist. They get 403 for entering, correcting or removing one.
+- A landowner sees a load as if it had only their own sacks. Its `runs` are theirs, and its `pounds`
+  and `revenue` are those runs' shares added up. Other people's ponds include the farm's own.
+- Those pounds are split among the grades in the ticket's proportions, at the ticket's prices. A
+  hundredth that's left over goes to the grade that lost the most by rounding, or else to the first
+  of `jumbo`, `large`, `medium`, `peeler` and `field_run`. A grade that comes to no pounds is left out.
+  So in a mixed load, the grades' pounds times their prices can differ from `revenue` by rounding.
+- Loads are listed by latest day and then latest entered. `pond_id` picks the loads with sacks from
+  that pond, and doesn't change their figures. An unknown pond gives an empty list, and to a landowner
+  so does anyone else's. One that isn't a whole number of 64 bits gets 400, even if it's empty.
 - Revenue counts on the day of the run, and not of the sale. So `as_of` picks runs by their day, and
   shows them with all that has been entered since.
 - Days in the water count from the pond's last earlier day with a run that season, by any boat. So
@@ -74,7 +92,8 @@
 - A run's rent is `percent` of all its revenue so far, plus `per_pound` for its pounds so far. Each of
   the two is rounded once, to the cent, half up. It can come to more than the run sold for.
 - Pounds from a load that fetched nothing bear no rent. That goes by the whole load's revenue, even if
-  a run's share of it rounds to nothing.
+  a run's share of it rounds to nothing. So a grade at $0 bears rent by the pound if the rest of its
+  load was paid for.
 - Correcting a lease, a run or a load changes past rent at once. It's never refused because rent has
   been paid, so a balance can go below 0, until later rent makes it up.
 - A payment is whole cents above 0, to a landowner's account, or it gets 400. It gets 409
