@@ -108,6 +108,11 @@ pub fn sell(
   farmer().post("/loads", ticket(runs, pounds, price, day))
 }
 
+// The ids on a page of a list.
+pub fn ids(page: Reply) -> List<Int> {
+  List.filled_by(page.int_at("items.size"), at => page.int_at("items.{at}.id"))
+}
+
 pub fn march(day: Int) -> Text { "2026-03-{day.zero_pad(2)}" }
 
 // Logs a run that costs $100, and sells it for $140 in a load of its own. Returns the run's id.

@@ -36,8 +36,20 @@ data Load is Json { heading: format.Flat<Heading>, grades: List<Line>, runs: Lis
 data SavedLine is Row { load_id: Int, line: Line }
 data SavedShare is Row { load_id: Int, share: Share }
 
-fn list_loads(office: Office, paging: owned.Wanted<100>) -> Page<Heading> {
-  db.page<Heading>(access.loads(office), "day desc, id desc", paging.page())
+data Filter { pond_id: Int? = none }
+Filter is http.Query { null_is_none = false }
+
+fn list_loads(office: Office, filter: Filter, paging: owned.Wanted<100>) -> Page<Heading> {
+  var loads = access.loads(office).read_only()
+  if filter.pond_id is some(pond_id) {
+    loads = loads.where("""
+      id in (
+        select load_id from {access.shares(office)} join {access.all_runs(office)} on run.id = run_id
+        where pond_id = {pond_id})
+      """)
+  }
+
+  db.page<Heading>(loads, "day desc, id desc", paging.page())
 }
 
 fn show_load(office: Office, edit tx: Tx, id: Int) -> Load {

@@ -3,7 +3,7 @@ import tasks
 import server/db { Db }
 import server/scenarios
 import server/test_db
-import ./farm { Trip, add_person, add_pond, farmer, sell, ticket, with_farm }
+import ./farm { Trip, add_person, add_pond, farmer, ids, sell, ticket, with_farm }
 
 with scenarios
 with Keys, KeyChecks = farm.test_keys()
@@ -67,6 +67,24 @@ test "a corrected load is shared again, by its new sacks" {
     report = farmer().get("/reports/runs")
     expect [0, 1, 2].map(i => report.json_at("items.{i}.revenue")) == ["166.67", "0.00", "83.33"]
     expect [0, 1, 2].map(i => report.int_at("items.{i}.unsold_sacks")) == [3, 4, 5]
+  })
+}
+
+test "a pond's list has each load with its sacks once, and whole" {
+  with_farm(() => {
+    (north, south) = (log_run("North", 6), log_run("South", 4))
+    later = Trip { pond_id: 1, day: "2027-02-22" }.log()
+    _ = sell([(north, 3), (later, 4), (south, 1)], 280)
+    _ = (sell([(south, 3)], 105), sell([(north, 3)], 105, day: "2027-02-21"))
+    expect ids(farmer().get("/loads?pond_id=1")) == [1, 3]
+    expect ids(farmer().get("/loads?pond_id=2")) == [2, 1]
+
+    first = farmer().get("/loads?pond_id=1&limit=1")
+    expect ids(first) == [1] and first.json_at("items.0.pounds") == "280.00"
+    expect ids(farmer().get("/loads?pond_id=1&after={first.text_at("next")}")) == [3]
+
+    for unknown in [999, 0, -1] { expect ids(farmer().get("/loads?pond_id={unknown}")) == [] }
+    for bad in ["x", "1.5", ""] { expect farmer().get("/loads?pond_id={bad}").status() == 400 }
   })
 }
 
