@@ -68,3 +68,20 @@ pub fn share_out(pounds: Pounds, revenue: Usd, parts: [Part]) -> List<Share> {
     revenue: payments[i],
   })
 }
+
+// A ticket's lines, cut down in proportion to come to `pounds`. They only depend on how the load
+// graded, and not on how large it was. A grade that comes to nothing is left out.
+pub fn cut_down(lines: [Line], pounds: Pounds) -> List<Line> {
+  require not lines.is_empty() and 0 <= pounds <= total_pounds(lines)
+
+  weights = lines.map(line => line.pounds.units)
+  parts = pounds.split_by_weights(weights) else panic("every line has a weight")
+  var kept = List<Line>()
+  for at, line in lines {
+    if parts[at] > 0 {
+      kept.push(Line { ..line, pounds: Weight.units(parts[at].units) })
+    }
+  }
+
+  kept
+}
