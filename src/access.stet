@@ -12,6 +12,7 @@ import server/row_ids
 import server/tables
 import server/verbs { NoDatabase }
 import ./amounts { Pounds, Quantity }
+import ./loads { Heading }
 import ./outcomes { Facts }
 import ./rent
 
@@ -92,7 +93,7 @@ pub fn Crew.id(self) -> Int { @person.id }
 
 pub fn Crew.member(self) -> Member { Member { person: @person } }
 
-// Reads reports, leases and payments, which have money in them.
+// Reads reports, loads, leases and payments, which have money in them.
 pub check Reader { person: Person }
 
 pub Reader is verbs.Caller<Text> {
@@ -218,7 +219,8 @@ pub fn runs_to_correct(crew: Crew) -> sql.Writable<Runs, sql.Everyone> {
 }
 
 // ## Loads
-// A load mixes several landowners' ponds, so only the office sees it whole.
+// A load mixes several landowners' ponds, so only the office sees it whole. A landowner sees it as
+// if it had only their own sacks.
 
 pub type Loads {}
 Loads is tables.Shared { name = "load" }
@@ -239,6 +241,31 @@ pub fn loads(_: Office) -> sql.Writable<Loads, sql.Everyone> { Loads.rows() }
 pub fn load_lines(_: Office) -> sql.Writable<LoadLines, sql.Everyone> { LoadLines.rows() }
 
 pub fn shares(_: Office) -> sql.Writable<Shares, sql.Everyone> { Shares.rows() }
+
+// A share is seen by whoever sees its run's money.
+pub fn visible_shares(reader: Reader) -> sql.Rows<Shares> {
+  all = Shares.rows().read_only()
+  if reader.person.role != :landowner { return all }
+  all.where("run_id in (select run.id from {reader.person.runs()})")
+}
+
+pub fn visible_loads(reader: Reader) -> sql.Rows<Heading> {
+  if reader.person.role != :landowner { return "select * from {Loads.rows()}" }
+  theirs = visible_shares(reader)
+  """
+    select load.id, load.day, load.buyer, part.pounds, part.revenue
+    from {Loads.rows()}, lateral (
+      select coalesce(sum(share.pounds), 0) as pounds, coalesce(sum(share.revenue), 0) as revenue
+      from {theirs} where share.load_id = load.id) part
+    where load.id in (select load_id from {theirs})
+    """
+}
+
+// These have the whole load's pounds, so they have to be cut down to the reader's before they're
+// sent.
+pub fn whole_lines(reader: Reader) -> sql.Rows<LoadLines> {
+  LoadLines.rows().where("load_id in (select id from {visible_loads(reader)} seen)").read_only()
+}
 
 pub data SoldSacks is Row { run_id: Int, sacks: Int }
 

@@ -84,19 +84,30 @@ data TicketLine is Json { grade: Text, pounds: Quantity, price: UnitPrice }
 data TicketPart is Json { run_id: Int, sacks: Int }
 data Ticket is Json { day: Text, buyer: Text, grades: List<TicketLine>, runs: List<TicketPart> }
 
-// The body of a load that has one grade. Each of `runs` is a run's id and a number of sacks.
+// The body of a load. Each of `runs` is a run's id and a number of sacks, and each of `grades` is a
+// grade, its pounds and its price.
+pub fn graded_ticket(
+  runs: [(Int, Int)],
+  grades: [(Str, Quantity, UnitPrice)],
+  buyer: Str = "Boudreaux's",
+  day: Str = "2027-03-01",
+) -> Text {
+  json.encode(Ticket {
+    day,
+    buyer,
+    grades: grades.map(((grade, pounds, price)) => TicketLine { grade, pounds, price }),
+    runs: runs.map(((run_id, sacks)) => TicketPart { run_id, sacks }),
+  })
+}
+
+// The body of a load that has one grade.
 pub fn ticket(
   runs: [(Int, Int)],
   pounds: Quantity,
   price: UnitPrice = 2,
   day: Str = "2027-03-01",
 ) -> Text {
-  json.encode(Ticket {
-    day,
-    buyer: "Boudreaux's",
-    grades: [TicketLine { grade: "field_run", pounds, price }],
-    runs: runs.map(((run_id, sacks)) => TicketPart { run_id, sacks }),
-  })
+  graded_ticket(runs, [("field_run", pounds, price)], day: day)
 }
 
 pub fn sell(

@@ -11,7 +11,7 @@ import server/owned
 import server/row
 import server/row_ids { Id }
 import server/verbs { Verbs }
-import ./access { Loads, Office }
+import ./access { Loads, Office, Reader }
 import ./amounts { Pounds, Usd }
 import ./calendar { Day }
 import ./sharing { Line, Part, Share }
@@ -30,7 +30,14 @@ type Parts = List<Part> where not it.is_empty(), "can't be empty"
 
 data Ticket is Json { day: Day, buyer: Buyer, grades: Lines, runs: Parts }
 
-data Heading is Json, Row { id: Id<Loads>, day: Date, buyer: Text, pounds: Pounds, revenue: Usd }
+pub data Heading is Json, Row {
+  id: Id<Loads>,
+  day: Date,
+  buyer: Text,
+  pounds: Pounds,
+  revenue: Usd,
+}
+
 data Load is Json { heading: format.Flat<Heading>, grades: List<Line>, runs: List<Share> }
 
 data SavedLine is Row { load_id: Int, line: Line }
@@ -39,27 +46,26 @@ data SavedShare is Row { load_id: Int, share: Share }
 data Filter { pond_id: Int? = none }
 Filter is http.Query { null_is_none = false }
 
-fn list_loads(office: Office, filter: Filter, paging: owned.Wanted<100>) -> Page<Heading> {
-  var loads = access.loads(office).read_only()
+fn list_loads(reader: Reader, filter: Filter, paging: owned.Wanted<100>) -> Page<Heading> {
+  var loads = access.visible_loads(reader)
   if filter.pond_id is some(pond_id) {
+    (shares, runs) = (access.visible_shares(reader), access.visible_runs(reader.member()))
     loads = loads.where("""
-      id in (
-        select load_id from {access.shares(office)} join {access.all_runs(office)} on run.id = run_id
-        where pond_id = {pond_id})
+      id in (select load_id from {shares} join {runs} on run.id = run_id where pond_id = {pond_id})
       """)
   }
 
   db.page<Heading>(loads, "day desc, id desc", paging.page())
 }
 
-fn show_load(office: Office, edit tx: Tx, id: Int) -> Load {
-  heading = error.found(tx.find<Heading>(access.loads(office), id))
-  grades = tx.all<Line>("select * from {access.load_lines(office)} where load_id = {id}")
+fn show_load(reader: Reader, edit tx: Tx, id: Int) -> Load {
+  heading = error.found(tx.find<Heading>(access.visible_loads(reader), id))
+  lines = tx.all<Line>("select * from {access.whole_lines(reader)} where load_id = {id}")
   Load {
     heading: format.Flat(heading),
-    grades: grades.sorted_by(line => Int(line.grade)),
+    grades: sharing.cut_down(lines.sorted_by(line => Int(line.grade)), heading.pounds),
     runs: tx.all<Share>(
-      "select * from {access.shares(office)} where load_id = {id} order by run_id"
+      "select * from {access.visible_shares(reader)} where load_id = {id} order by run_id"
     ),
   }
 }
@@ -72,7 +78,7 @@ fn add_load(office: Office, edit tx: Tx, ticket: Ticket) -> Created<Load> {
     values ({ticket.day}, {ticket.buyer}, {pounds}, {revenue}) returning id
     """))
   save_details(edit tx, office, id, ticket, sharing.share_out(pounds, revenue, ticket.parts()))
-  Created(show_load(office, edit tx, id))
+  Created(show_load(office.reader(), edit tx, id))
 }
 
 fn replace_load(office: Office, edit tx: Tx, id: Int, ticket: Ticket) -> Load {
@@ -86,7 +92,7 @@ fn replace_load(office: Office, edit tx: Tx, id: Int, ticket: Ticket) -> Load {
   tx.execute("delete from {access.load_lines(office)} where load_id = {id}")
   tx.execute("delete from {access.shares(office)} where load_id = {id}")
   save_details(edit tx, office, id, ticket, sharing.share_out(pounds, revenue, ticket.parts()))
-  show_load(office, edit tx, id)
+  show_load(office.reader(), edit tx, id)
 }
 
 // Its lines and shares go with it, so its sacks can be sold again.

@@ -57,8 +57,8 @@ fn lease(pond_id: Int, landowner_id: Int, percent: Quantity = 20) {
 
 fn lists() -> List<Text> {
   ["/ponds?limit=1", "/runs?limit=1", "/runs?unsold=true", "/baits?limit=1"]
-    + ["/leases?limit=1", "/payments?limit=1"]
-    + [1, 2].map(pond => "/runs?pond_id={pond}")
+    + ["/loads?limit=1", "/leases?limit=1", "/payments?limit=1"]
+    + [1, 2].flat_map(id => ["/runs?pond_id={id}", "/loads?pond_id={id}", "/loads/{id}"])
 }
 
 fn reports() -> List<Text> {

@@ -49,7 +49,7 @@ test "a landowner sees only their own part of a mixed load, and a hand sees no m
     report = ann.client.get("/reports/runs")
     expect report.int_at("items.size") == 1 and report.json_at("items.0.revenue") == "420.00"
     expect ann.client.get("/reports/runs?pond_id={home}").int_at("items.size") == 0
-    expect ann.client.get("/loads/1").status() == 403
+    expect ann.client.get("/loads/1").json_at("revenue") == "420.00"
     expect add_person("hal", "hand").client.get("/reports/runs").status() == 403
   })
 }
