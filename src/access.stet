@@ -249,15 +249,23 @@ pub fn visible_shares(reader: Reader) -> sql.Rows<Shares> {
   all.where("run_id in (select run.id from {reader.person.runs()})")
 }
 
-pub fn visible_loads(reader: Reader) -> sql.Rows<Heading> {
-  if reader.person.role != :landowner { return "select * from {Loads.rows()}" }
+// With a `pond_id`, only those with sacks from that pond, if the reader may see it. The sums are
+// subqueries, so that they're only worked out for the loads on a page.
+pub fn visible_loads(reader: Reader, pond_id: Int? = none) -> sql.Rows<Heading> {
+  var loads = Loads.rows(), runs = reader.person.runs()
+  if pond_id is some(id) { runs = runs.where("pond_id = {id}") }
+  if reader.person.role == :landowner or pond_id is not none {
+    loads =
+      loads.where("id in (select load_id from {Shares.rows()} join {runs} on run.id = run_id)")
+  }
+
+  if reader.person.role != :landowner { return "select * from {loads}" }
   theirs = visible_shares(reader)
   """
-    select load.id, load.day, load.buyer, part.pounds, part.revenue
-    from {Loads.rows()}, lateral (
-      select coalesce(sum(share.pounds), 0) as pounds, coalesce(sum(share.revenue), 0) as revenue
-      from {theirs} where share.load_id = load.id) part
-    where load.id in (select load_id from {theirs})
+    select id, day, buyer,
+      (select coalesce(sum(share.pounds), 0) from {theirs} where load_id = load.id) as pounds,
+      (select coalesce(sum(share.revenue), 0) from {theirs} where load_id = load.id) as revenue
+    from {loads}
     """
 }
 

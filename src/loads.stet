@@ -47,14 +47,7 @@ data Filter { pond_id: Int? = none }
 Filter is http.Query { null_is_none = false }
 
 fn list_loads(reader: Reader, filter: Filter, paging: owned.Wanted<100>) -> Page<Heading> {
-  var loads = access.visible_loads(reader)
-  if filter.pond_id is some(pond_id) {
-    (shares, runs) = (access.visible_shares(reader), access.visible_runs(reader.member()))
-    loads = loads.where("""
-      id in (select load_id from {shares} join {runs} on run.id = run_id where pond_id = {pond_id})
-      """)
-  }
-
+  loads = access.visible_loads(reader, filter.pond_id)
   db.page<Heading>(loads, "day desc, id desc", paging.page())
 }
 
