@@ -110,4 +110,4 @@
 - The farm won't log thousands of runs a day. Reports serve 2,500 a day, though the limits allow more.
 - Each copy of the server works out four reports on a season at once, statements included, and at most
   three for one person. The rest wait their turn, and get 503 `busy` after a minute. Lists of unsold
-  runs take turns in the same way, among themselves.
+  runs take turns in the same way, among themselves, and so do lists of a landowner's or a pond's loads.

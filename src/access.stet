@@ -107,6 +107,8 @@ pub Reader is verbs.Caller<Text> {
 
 pub fn Reader.member(self) -> Member { Member { person: @person } }
 
+pub fn Reader.is_landowner(self) -> Bool { @person.role == :landowner }
+
 // The first migration adds this account, which is a farmer's.
 const admin_id: Str = "1"
 
@@ -245,7 +247,7 @@ pub fn shares(_: Office) -> sql.Writable<Shares, sql.Everyone> { Shares.rows() }
 // A share is seen by whoever sees its run's money.
 pub fn visible_shares(reader: Reader) -> sql.Rows<Shares> {
   all = Shares.rows().read_only()
-  if reader.person.role != :landowner { return all }
+  if not reader.is_landowner() { return all }
   all.where("run_id in (select run.id from {reader.person.runs()})")
 }
 
@@ -254,12 +256,12 @@ pub fn visible_shares(reader: Reader) -> sql.Rows<Shares> {
 pub fn visible_loads(reader: Reader, pond_id: Int? = none) -> sql.Rows<Heading> {
   var loads = Loads.rows(), runs = reader.person.runs()
   if pond_id is some(id) { runs = runs.where("pond_id = {id}") }
-  if reader.person.role == :landowner or pond_id is not none {
+  if reader.is_landowner() or pond_id is not none {
     loads =
       loads.where("id in (select load_id from {Shares.rows()} join {runs} on run.id = run_id)")
   }
 
-  if reader.person.role != :landowner { return "select * from {loads}" }
+  if not reader.is_landowner() { return "select * from {loads}" }
   theirs = visible_shares(reader)
   """
     select id, day, buyer,

@@ -1,10 +1,10 @@
 // A read whose work grows with the farm can hold a database connection for seconds. So such reads
-// take turns, and leave most of the 16 connections for logging runs and everything else.
+// take turns, and leave at least 4 of the 16 connections for logging runs and everything else.
 import error
 import server/slots
 
 // Each kind has its own turns, so that the office doesn't wait for reports to find unsold runs.
-pub type Kind = report | unsold_runs
+pub type Kind = report | unsold_runs | ponds_loads
 
 const at_once = 4
 

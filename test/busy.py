@@ -11,7 +11,7 @@ from concurrent.futures import ThreadPoolExecutor
 sys.dont_write_bytecode = True
 from farm import call, server
 
-LONG_READS = ["/reports/ponds", "/reports/season", "/reports/groups", "/reports/rent", "/runs?unsold=true"]
+LONG_READS = ["/reports/ponds", "/reports/season", "/reports/groups", "/reports/rent", "/runs?unsold=true", "/loads?pond_id=1"]
 CONNECTIONS = 16
 PSQL = ["psql", "-qAt", "-v", "ON_ERROR_STOP=1", os.environ["DATABASE_URL"]]
 
@@ -66,6 +66,11 @@ with server():
         with stalled([(path, token) for path in paths for token in offices]):
             call("PUT", "/prices/fuel/2026-01-01", {"price": 3})
             call("GET", "/ponds", token=landowner)
+
+    # A landowner's list of loads is such a read too, and the office's whole list doesn't wait for it.
+    with stalled([("/loads", add_person("landowner")) for _ in range(CONNECTIONS)]):
+        call("PUT", "/prices/fuel/2026-01-01", {"price": 3})
+        call("GET", "/loads", token=offices[0])
 
     # One person can't keep another from their report. This one has no ponds, so reads no shares.
     with stalled([(path, offices[0]) for path in LONG_READS] * CONNECTIONS):
