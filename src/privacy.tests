@@ -18,6 +18,10 @@ fn work(trip: Trip, pounds: Quantity, price: UnitPrice = 2) -> Reply {
   sell(days.map(day => (Trip { ..trip, day }.log(), trip.sacks)), pounds, price)
 }
 
+fn sell_graded(runs: [(Int, Int)], large: Quantity, peeler: Quantity) -> Reply {
+  farmer().post("/loads", farm.graded_ticket(runs, [("large", large, 3), ("peeler", peeler, 1)]))
+}
+
 // Each write that's tried plays the scene twice more. These are refused by role before they read
 // anything, as access.tests shows, so only the shortest scene tries them.
 const office_writes: List<Str> = [
@@ -135,6 +139,25 @@ test "a landowner can't tell whose sacks were mixed with theirs, or how many" {
       () => sell([(hers, 4)], 4 * 35),
     )
     worlds.also_get(lists() + reports())
+  })
+}
+
+test "a landowner can't tell from a load's grades how much else was in it, or from where" {
+  set_time_limit(5m)
+  two_worlds.run(with_farm, except: staff_writes, worlds => {
+    (ann, bo) = (add_person("ann", "landowner"), add_person("bo", "landowner"))
+    hers = usual(add_pond("North", ann.id)).log()
+    (his, home) = (usual(add_pond("South", bo.id)).log(), usual(add_pond("Home")).log())
+
+    // Both average 30 pounds a sack, two thirds of it large.
+    _ = worlds.secretly_either(
+      owner: farmer(),
+      outsiders: [ann.client],
+      () => sell_graded([(hers, 4), (his, 4), (home, 1)], large: 180, peeler: 90),
+      () => sell_graded([(hers, 4), (home, 2)], large: 120, peeler: 60),
+    )
+    expect ann.client.get("/loads/1").json_at("grades.0.pounds") == "80.00"
+    worlds.also_get(lists() + ["/loads?pond_id=3"])
   })
 }
 

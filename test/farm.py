@@ -34,10 +34,11 @@ def get(path, token=ADMIN_TOKEN):
 
 def get_all(path, token=ADMIN_TOKEN):
     """Returns the items of every page of a list."""
-    page = get(f"{path}?limit=50", token)
+    first = f"{path}{'&' if '?' in path else '?'}limit=50"
+    page = get(first, token)
     items = page["items"]
     while page.get("next"):
-        page = get(f"{path}?limit=50&after={quote(page['next'])}", token)
+        page = get(f"{first}&after={quote(page['next'])}", token)
         items += page["items"]
     return items
 

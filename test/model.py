@@ -16,6 +16,7 @@ from farm import call, get, get_all, server
 
 VERDICTS = ["worth_running", "too_few_runs", "not_paying"]
 DIMENSIONS = ["pond", "bait", "water", "days"]
+GRADES = ["jumbo", "large", "medium", "peeler", "field_run"]
 BOATS = [1, 2, 20]
 # Every lease has either long ended or lasts until this day, so it doesn't matter what today is.
 FOR_GOOD = date(2999, 12, 31)
@@ -501,13 +502,41 @@ def check_lists(person):
         ])
 
 
-def check_loads():
-    for load_id, load in loads.items():
+def grades_of(load, pounds):
+    """The ticket's lines in proportion, by largest remainders, with ties to the earlier grade."""
+    lines = sorted(load["grades"], key=lambda line: GRADES.index(line["grade"]))
+    parts = shares(pounds, [{"run_id": at, "sacks": int(line["pounds"] * 100)} for at, line in enumerate(lines)])
+    return [{**line, "pounds": parts[at]} for at, line in enumerate(lines) if parts[at]]
+
+
+def check_loads(person):
+    visible, headings, shown = ponds_of(person), [], []
+    for id in sorted(loads, key=lambda id: (loads[id]["day"], id))[::-1]:
+        load = loads[id]
         pounds, revenue = (shares(whole, load["runs"]) for whole in ticket_totals(load))
-        compare(f"load {load_id}", get(f"/loads/{load_id}", someone("office").token)["runs"], [
+        theirs = [
             {**part, "pounds": pounds[part["run_id"]], "revenue": revenue[part["run_id"]]}
             for part in sorted(load["runs"], key=lambda part: part["run_id"])
+            if runs[part["run_id"]]["pond_id"] in visible
+        ]
+        reply = send(person, "GET", f"/loads/{id}", None, 200 if theirs else 404)
+        if theirs:
+            heading = {"id": id, "day": str(load["day"]), "buyer": load["buyer"], **{name: total(theirs, name) for name in ["pounds", "revenue"]}}
+            compare(f"{person.role} load {id}", reply, {**heading, "grades": grades_of(load, heading["pounds"]), "runs": theirs})
+            headings.append(heading)
+            shown += reply["runs"]
+
+    compare(f"{person.role} /loads", get_all("/loads", person.token), headings)
+    for pond_id in ponds:
+        compare(f"{person.role} loads of pond {pond_id}", get_all(f"/loads?pond_id={pond_id}", person.token), [
+            heading for heading in headings
+            if pond_id in visible and any(runs[part["run_id"]]["pond_id"] == pond_id for part in loads[heading["id"]]["runs"])
         ])
+
+    # Without the model: the shares that they were shown account for all that their report says was sold.
+    for run in get_all("/reports/runs", person.token):
+        its = [share for share in shown if share["run_id"] == run["run_id"]]
+        assert [total(its, name) for name in ["sacks", "pounds", "revenue"]] == [run["sacks"] - run["unsold_sacks"], run["pounds"], run["revenue"]], run
 
 
 def check_reports(person, as_of):
@@ -539,9 +568,10 @@ def check_reports(person, as_of):
 def check_everything():
     work_out_runs()
     pay_landowners()
-    check_loads()
     for person in people:
         check_lists(person)
+        if person.role != "hand":
+            check_loads(person)
     days = [start + timedelta(n) for start in [date(2025, 8, 2), date(2026, 8, 2)] for n in range(0, 100, 5)]
     seen = set()
     for as_of in days:
