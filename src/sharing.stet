@@ -69,10 +69,28 @@ pub fn share_out(pounds: Pounds, revenue: Usd, parts: [Part]) -> List<Share> {
   })
 }
 
+// Whether `part` has the line's grade and price, and `pounds / whole` of its weight.
+spec fn is_part_of(part: Line, line: Line, pounds: Int, whole: Int) -> Bool {
+  part.grade == line.grade
+    and part.price == line.price
+    and is_in_proportion(part.pounds.units, pounds, line.pounds.units, whole)
+}
+
 // A ticket's lines, cut down in proportion to come to `pounds`. They only depend on how the load
 // graded, and not on how large it was. A grade that comes to nothing is left out.
 pub fn cut_down(lines: [Line], pounds: Pounds) -> List<Line> {
   require not lines.is_empty() and 0 <= pounds <= total_pounds(lines)
+
+  // No pound of anyone else's is shown, and none of theirs is missing.
+  claim result.sum(line => line.pounds.units) == pounds.units
+
+  // Whoever has all of a load sees its ticket as it was entered.
+  claim if pounds == total_pounds(lines) { result == lines }
+
+  spec whole = lines.sum(line => line.pounds.units)
+  claim every part in result {
+    lines.any(line => is_part_of(part, line, pounds.units, whole))
+  }
 
   weights = lines.map(line => line.pounds.units)
   parts = pounds.split_by_weights(weights) else panic("every line has a weight")
