@@ -1,5 +1,6 @@
 // What a landowner is shown of the loads. Days are in March 2026, and every run is on the 10th.
 import keys
+import tasks
 import server/scenarios { TestClient }
 import ./amounts { Quantity, UnitPrice }
 import ./farm { Lease, Person, Trip, add_person, add_pond, farmer, ids, march, sell, with_farm }
@@ -170,5 +171,21 @@ test "a sale is listed even if the landowner's share of it rounds to nothing" {
     load = ann.client.get("/loads/1")
     expect load.json_at("pounds") == "0.00" and load.json_at("grades") == "[]"
     expect load.json_at("runs") == `[{"run_id":2,"sacks":1,"pounds":0.00,"revenue":0.00}]`
+  })
+}
+
+test "a load that's read as it's corrected is all of one ticket" {
+  with_ponds((ann, _) => {
+    (hers, his) = (land(north, 4), land(south, 4))
+    _ = farmer().post("/loads", ticket([hers, his], [("large", 200, 3), ("peeler", 80, 1)]))
+    before = ann.client.get("/loads/1").body
+    corrected = ticket([(hers.0, 1), his], [("jumbo", 100, 4)])
+    replies = simulate(only: [], () => tasks.map_index(3, at => {
+      if at == 0 { farmer().put("/loads/1", corrected) } else { ann.client.get("/loads/1") }
+    }))
+
+    after = ann.client.get("/loads/1")
+    expect after.json_at("revenue") == "80.00"
+    for reply in replies[1..] { expect reply.body == before or reply.body == after.body }
   })
 }
