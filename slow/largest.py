@@ -1,6 +1,7 @@
 #!/usr/bin/env python3
 """Runs a farm of the most ponds that the limits allow through the built server: 500, each run every
-day for two seasons, and then five of them by all 20 boats. Last, one landowner leases them all.
+day for two seasons, and then five of them by all 20 boats. Last, one landowner leases them all,
+and is given all but one.
 It takes about six minutes, and needs psql, the built server in PROGRAM, a free port in PORT and an empty database in DATABASE_URL."""
 import os
 import subprocess
@@ -10,7 +11,7 @@ from concurrent.futures import ThreadPoolExecutor
 
 sys.dont_write_bytecode = True
 sys.path.insert(0, os.path.join(os.path.dirname(__file__), "..", "test"))
-from farm import call, get, server
+from farm import ADMIN_TOKEN, call, get, server
 
 # Each day's runs go into one load, except the last three days', which are unsold.
 FILL = """
@@ -51,9 +52,9 @@ def fill(statements):
     subprocess.run(["psql", "-q", "-v", "ON_ERROR_STOP=1", os.environ["DATABASE_URL"]], input=statements, text=True, check=True)
 
 
-def timed(method, path, body=None, expect=(200, 201, 204)):
+def timed(method, path, body=None, expect=(200, 201, 204), token=ADMIN_TOKEN):
     start = time.monotonic()
-    reply = call(method, path, body, expect)[1]
+    reply = call(method, path, body, expect, token)[1]
     print(f"{time.monotonic() - start:6.2f} s  {method} {path}", flush=True)
     return reply
 
@@ -136,3 +137,16 @@ with server() as process:
                 "bait": "shad", "bait_pounds": 92, "fuel_gallons": 6, "labor_hours": 2,
             })
         assert sorted(reply.result().get("code", "accepted") for reply in checks) == ["accepted"] + ["more_than_owed"] * 3
+
+    # With no ponds, a landowner's list may look at every share. With 499, each load has the most to add up.
+    token = call("POST", f"/accounts/{landowner_id}/token")[1]["token"]
+    assert timed("GET", "/loads?limit=100", token=token)["items"] == []
+    fill(f"update pond set landowner_id = {landowner_id} where id < 500; analyze pond;")
+    for query in ["", "&pond_id=1"]:
+        page = timed("GET", f"/loads?limit=100{query}", token=token)["items"]
+        assert [heading["pounds"] for heading in page[1:]] == [499 * 140] * 99
+    assert timed("GET", "/loads?pond_id=500", token=token)["items"] == []
+    assert len(timed("GET", "/loads?limit=100&pond_id=1")["items"]) == 100
+    part = timed("GET", f"/loads/{load['id']}", token=token)
+    assert len(part["runs"]) == 1_497
+    assert part["pounds"] == sum(line["pounds"] for line in part["grades"]) == sum(share["pounds"] for share in part["runs"])
