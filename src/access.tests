@@ -21,12 +21,11 @@ fn set_up_landowner(name: Str) -> Customer {
 
   load = sell([(runs[0], 4), (runs[2], 2)], 210).int_at("id")
   _ = office.put("/loads/{load}", ticket([(runs[0], 4), (runs[2], 3)], 245))
-  _ = sell([(runs[1], 1)], 35)
   for amount in ["10", "5"] { _ = farm.pay(owner.id, "2027-02-25", amount, office) }
   farm.set_price("{name}-bait", "2027-01-01", 1)
   farm.set_price("{name}-bait", "2027-02-01", 2)
   _ = office.delete("/prices/{name}-bait/2027-02-01")
-  for list in ["/ponds", "/runs", "/loads", "/leases", "/payments", "/reports/runs"] {
+  for list in ["/ponds", "/runs", "/leases", "/payments", "/reports/runs"] {
     _ = owner.client.get("{list}?after={owner.client.get("{list}?limit=1").text_at("next")}")
   }
 
