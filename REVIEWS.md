@@ -1,5 +1,57 @@
 # Reviews
 
+## 2027-01-07, a second look, where the review below didn't go
+**One bug was found.** It takes a very large farm and hundreds of reports at once.
+
+### Bug: open reports of runs can keep a hand from logging a run
+- **Input.** 500 ponds, with 5 boats each a day from 2024-09-01 to 2026-08-31, which is the 2,500
+  runs a day that NOTES.md says reports serve. Ponds 401 to 500 belong to 50 landowners, two each, and
+  are rested in the second season, so they have no runs after 2025-08-31. The runs were put in by
+  SQL, day by day, and then analyzed. There are no loads or leases. Each of those landowners sends 20
+  `GET /reports/runs` at once. From half a second later, six hands each send a good `POST /runs`, two
+  seconds apart. That was one server with the default 16 connections, and Postgres, on four cores.
+- **The right answer** is 201 for each hand. Rule 8 says that no number of open reports keeps a hand
+  from logging a run. With 500 `GET /reports/season?as_of=2025-08-31` open from the same landowners,
+  each hand got 201 in under a tenth of a second.
+- **What it did.** In both of two tries, one hand got 503 `it can't be done now` after 30 seconds or
+  more, and that run wasn't saved. The others waited from 12 to 42 seconds. With 10 reports for each
+  landowner, 1 of 30 runs was refused, and the rest took 8 to 30 seconds. With one each, none was
+  refused, and the longest wait was 4 seconds. One such report alone takes about half a second.
+- **Nearby.** On a farm of 495,000 runs, 100 reports from 25 landowners of rested ponds held a hand
+  for 5 seconds, and 2,000 for 22. The landowner of ponds that were still being run held nobody up
+  with 1,000. On the larger farm, 500 plain `GET /runs` held hands for 9 to 17 seconds. No run was
+  refused in any of those.
+
+### For the owner to decide
+1. **A lease that has ended is taken with the wrong landowner.** East has only been Ann's, and its
+   lease for last March is entered with Bo's id. That gets 201, Bo's statement shows East's pounds and
+   revenue, and a $68 check to him is accepted. Correcting the lease leaves him at -68.00. NOTES.md
+   allows this, since a pond's past landowners aren't kept.
+2. **A run just after a lease lapses owes no rent, and nothing flags it.** Ann's lease of East ends on
+   March 31, and a run on April 2 sells for $340. Her statement leaves it out, and its rent is 0.
+3. **The best interval can be one whose latest three runs lost money.** Every 2 days, three runs
+   make $400 each, and the next three lose $80 each. Then three runs 4 days apart make $50 each. The
+   pond is `worth_running` every 2 days, since an interval goes by all of the last 30 days.
+4. **A large landowner's check can be crowded out by checks to someone else.** With 225 ponds and six
+   seasons, one takes 4 seconds alone. While a small landowner was paid every 3 seconds, it got 503
+   after 35 to 39 seconds in both of two tries. Logging runs and entering loads didn't hold it up.
+5. **A new landowner can work out the last one's terms.** Once East is Bo's, his report of runs shows
+   rent of 68.00 on revenue of 340.00, which was Ann's 20 percent. NOTES.md says that he sees it.
+6. **A load can't have much over 2,300 runs,** and no page says so. One of 2,500 gets 413.
+7. **A lease that shares a day with another gets only "it already exists",** with its 409.
+
+### What was tried, on the built server
+- Farms of 40 ponds for ten seasons and 500 for six, timing the lists of runs and loads and the
+  reports of runs, ponds, season and rent, as landowners of many, few, rested and no ponds.
+- 960 runs, loads and checks from 8 callers, retried with their keys, while database connections were
+  cut at random. Each was saved once. Two tries got 500 in place of 503, and I didn't find why. Each
+  of 200 statements was either right or refused. `/healthz` says `ok` while the database is away.
+- Upgrading from the builds before boats and before leases, with their data, tokens, cursors and
+  keys. Both older builds then refuse to start, as README.md says.
+- A dump and restore, after which the reports were the same and bad writes were still refused.
+- 17 writes by psql that break the database's rules, all refused. A database set to day-first dates
+  and Tokyo time. 60 callers who hang up on a report. A key that's sent again after a refusal.
+
 ## 2027-01-07, after landowners were given their loads
 **No bug was found.**
 
