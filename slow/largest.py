@@ -4,14 +4,13 @@ day for two seasons, and then five of them by all 20 boats. Last, one landowner 
 and is given all but one.
 It takes about six minutes, and needs psql, the built server in PROGRAM, a free port in PORT and an empty database in DATABASE_URL."""
 import os
-import subprocess
 import sys
 import time
 from concurrent.futures import ThreadPoolExecutor
 
 sys.dont_write_bytecode = True
 sys.path.insert(0, os.path.join(os.path.dirname(__file__), "..", "test"))
-from farm import ADMIN_TOKEN, call, get, server
+from farm import ADMIN_TOKEN, call, fill, get, server
 
 # Each day's runs go into one load, except the last three days', which are unsold.
 FILL = """
@@ -46,10 +45,6 @@ insert into lease (pond_id, landowner_id, first_day, last_day, percent, per_poun
   where account.role = 'landowner';
 analyze lease;
 """
-
-
-def fill(statements):
-    subprocess.run(["psql", "-q", "-v", "ON_ERROR_STOP=1", os.environ["DATABASE_URL"]], input=statements, text=True, check=True)
 
 
 def timed(method, path, body=None, expect=(200, 201, 204), token=ADMIN_TOKEN):

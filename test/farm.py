@@ -43,6 +43,16 @@ def get_all(path, token=ADMIN_TOKEN):
     return items
 
 
+def add_account(role):
+    """Returns its id and its token."""
+    id = call("POST", "/accounts", {"name": role, "role": role})[1]["id"]
+    return id, call("POST", f"/accounts/{id}/token")[1]["token"]
+
+
+def fill(statements):
+    subprocess.run(["psql", "-q", "-v", "ON_ERROR_STOP=1", os.environ["DATABASE_URL"]], input=statements, text=True, check=True)
+
+
 @contextlib.contextmanager
 def server():
     process = subprocess.Popen([os.environ["PROGRAM"]], env={**os.environ, "ADMIN_TOKEN": ADMIN_TOKEN})
