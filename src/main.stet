@@ -26,6 +26,10 @@ import ./reports
 claim before db.Tx.all<Facts>(_, _) inside slots.run_when_free { true }
 claim before ledger.statement(_, _, _, _) inside slots.run_when_free { true }
 
+// Every list and report holds a turn, however quick it usually is.
+claim before db.page(_, _, _) inside slots.run_when_free { true }
+claim before db.snapshot(_, _) inside slots.run_when_free { true }
+
 fn add_routes(edit router: http.Router<Text>) {
   accounts.add_routes(edit router)
   ponds.add_routes(edit router)

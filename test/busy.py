@@ -1,25 +1,33 @@
 #!/usr/bin/env python3
-"""Checks on the built server that no read whose work grows with the farm can crowd out other
-requests. A lock on the shares makes each such read last for as long as the test likes. Needs psql."""
+"""Checks on the built server that no read can crowd out a write. A lock on the tables that it reads
+makes it last for as long as the test likes. Needs psql."""
 import contextlib
 import os
+import re
 import subprocess
 import sys
 import time
 from concurrent.futures import ThreadPoolExecutor
+from pathlib import Path
 
 sys.dont_write_bytecode = True
-from farm import call, server
+from farm import ADMIN_TOKEN, add_account, call, server
 
 LONG_READS = ["/reports/ponds", "/reports/season", "/reports/groups", "/reports/rent", "/runs?unsold=true", "/loads?pond_id=1"]
+# These are found in the source, so that a route that's added later is tried too.
+EVERY_READ = sorted(
+    path.replace(":id", "1") for file in Path(__file__).parent.glob("../src/*.stet")
+    for path in re.findall(r'"GET (/[^"]*)"', file.read_text())
+)
+ALL_BUT_ACCOUNTS = "pond, price, run, load, load_line, share, lease, payment"
 CONNECTIONS = 16
 PSQL = ["psql", "-qAt", "-v", "ON_ERROR_STOP=1", os.environ["DATABASE_URL"]]
 
 
 @contextlib.contextmanager
-def shares_locked():
+def locked(tables):
     with subprocess.Popen(PSQL, stdin=subprocess.PIPE, stdout=subprocess.PIPE, text=True) as psql:
-        print("begin; lock table share; select 'locked';", file=psql.stdin, flush=True)
+        print(f"begin; lock table {tables}; select 'locked';", file=psql.stdin, flush=True)
         assert psql.stdout.readline() == "locked\n"
         yield
 
@@ -38,10 +46,10 @@ def wait_until_no_more_begin():
 
 
 @contextlib.contextmanager
-def stalled(reads):
+def stalled(reads, tables="share"):
     """Holds up these pairs of a path and a token. All of them have to be answered afterward."""
     with ThreadPoolExecutor(len(reads)) as pool:
-        with shares_locked():
+        with locked(tables):
             replies = [pool.submit(call, "GET", path, token=token) for path, token in reads]
             wait_until_no_more_begin()
             yield
@@ -50,8 +58,13 @@ def stalled(reads):
 
 
 def add_person(role):
-    id = call("POST", "/accounts", {"name": role, "role": role})[1]["id"]
-    return call("POST", f"/accounts/{id}/token")[1]["token"]
+    return add_account(role)[1]
+
+
+def write_promptly(method, path, body, token=ADMIN_TOKEN):
+    start = time.monotonic()
+    call(method, path, body, token=token)
+    assert time.monotonic() - start < 2, f"{method} {path} was kept waiting"
 
 
 with server():
@@ -75,3 +88,32 @@ with server():
     # One person can't keep another from their report. This one has no ponds, so reads no shares.
     with stalled([(path, offices[0]) for path in LONG_READS] * CONNECTIONS):
         call("GET", "/reports/season", token=landowner)
+
+    # Whatever is being read, someone can sign in and write. A run's tables are among those that are
+    # locked, so adding an account stands in for logging one.
+    for item in ["shad", "labor"]:
+        call("PUT", f"/prices/{item}/2026-01-01", {"price": 1})
+    call("POST", "/runs", {
+        "pond_id": 1, "day": "2026-03-10", "traps": 400, "sacks": 4,
+        "bait": "shad", "bait_pounds": 80, "fuel_gallons": 6, "labor_hours": 2,
+    })
+    call("POST", "/loads", {
+        "day": "2026-03-10", "buyer": "Guidry", "runs": [{"run_id": 1, "sacks": 4}],
+        "grades": [{"grade": "large", "pounds": 140, "price": 3}],
+    })
+    farmers = [add_person("farmer") for _ in range(CONNECTIONS)]
+    reads = [path for path in sorted({*EVERY_READ, *LONG_READS}) if path != "/accounts"]
+    assert {"/runs", "/reports/runs", "/loads/1"} < set(reads)
+    for paths in [[path] for path in reads] + [reads * 4]:
+        with stalled([(path, token) for path in paths for token in farmers], ALL_BUT_ACCOUNTS):
+            write_promptly("POST", "/accounts", {"name": "Hal", "role": "hand"}, farmers[0])
+
+    # Only ADMIN_TOKEN signs in while the accounts are locked.
+    with stalled([("/accounts", ADMIN_TOKEN)] * CONNECTIONS, "account"):
+        write_promptly("PUT", "/prices/fuel/2026-01-01", {"price": 3})
+
+    # A hand can still look up the ponds and the baits while others wait for runs, loads and reports.
+    hand = add_person("hand")
+    with stalled([(path, token) for path in ["/runs", "/reports/runs", *LONG_READS] for token in offices]):
+        for path in ["/ponds", "/baits"]:
+            call("GET", path, token=hand)
