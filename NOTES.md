@@ -19,7 +19,7 @@
    average sack weighed and fetched, and that a landowner keeps their own leases, payments and
    statement after losing a pond, with only the runs of their own leases' days.
 7. Every run has a price for its bait, its fuel and its labor on its day.
-8. No number of open reports keeps a hand from logging a run.
+8. No number of open lists or reports keeps a hand from logging a run.
 9. I'm never told that a pond is worth running, or given an interval for it, when its latest three
    settled runs lost money together, or when most of its recent runs with a catch are unsettled.
 10. Several boats on one day never count as more than one run toward the three that a verdict or an
@@ -108,6 +108,7 @@
 - The farm may have 500 ponds, and a report 10,000 groups. A run may have 100,000 traps and 10,000
   sacks, a quantity may be up to 100,000, and a price up to $1,000.
 - The farm won't log thousands of runs a day. Reports serve 2,500 a day, though the limits allow more.
-- Each copy of the server works out four reports on a season at once, statements included, and at most
-  three for one person. The rest wait their turn, and get 503 `busy` after a minute. Lists of unsold
-  runs take turns in the same way, among themselves, and so do lists of a landowner's or a pond's loads.
+- Every read takes a turn, or gets 503 `busy` after waiting a minute. Each copy of the server works out
+  four reports on a season at once, statements included, and at most three for one person. It makes two
+  at once, and one for one person, of each of these: lists and reports of runs, lists of unsold runs,
+  lists of a landowner's or a pond's loads, and all other reads.

@@ -8,3 +8,7 @@ limits src/main.stet
   // One file says which rows a statement can reach. Plain SQL can reach any.
   only src/access may use server/tables
   nobody may use db.unchecked
+
+  // Every route that reads waits its turn.
+  only src/turns may use verbs.Verbs.read
+  nobody may use verbs.Verbs.query, db.one, db.all, db.find

@@ -9,9 +9,10 @@ import server/owned
 import server/row
 import server/verbs { Verbs }
 import ./access { Farmer, Reader, Role }
+import ./turns
 
 pub fn add_routes(edit router: http.Router<Text>) {
-  router.read("GET /accounts", list_accounts)
+  turns.add_read(edit router, "GET /accounts", list_accounts)
   router.change("POST /accounts", add_account)
 
   // A token is never stored, so a retry can't be sent the same one. It gets a new one.
@@ -26,7 +27,7 @@ data Added is Json, Row { id: Int }
 data Account is Json, Row { id: Int, name: Text, role: Role }
 
 fn list_accounts(farmer: Farmer, paging: owned.Wanted<100>) -> Page<Account> {
-  db.page<Account>(access.accounts(farmer), "id", paging.page())
+  turns.read(:quick, () => db.page<Account>(access.accounts(farmer), "id", paging.page()))
 }
 
 fn add_account(farmer: Farmer, edit tx: Tx, new: NewAccount) -> Created<Added> {

@@ -14,9 +14,10 @@ import ./access { Farmer, Leases, Reader }
 import ./accounts
 import ./amounts { Percent, UnitPrice }
 import ./calendar { Day }
+import ./turns
 
 pub fn add_routes(edit router: http.Router<Text>) {
-  router.read("GET /leases", list_leases)
+  turns.add_read(edit router, "GET /leases", list_leases)
   router.change("POST /leases", add_lease)
   router.change("PATCH /leases/:id", correct_lease)
   router.change("DELETE /leases/:id", remove_lease)
@@ -35,7 +36,7 @@ data Lease is Json, Row { id: Id<Leases>, details: format.Flat<Details> }
 data Editable is Row { id: Int, details: Details }
 
 fn list_leases(reader: Reader, paging: owned.Wanted<100>) -> Page<Lease> {
-  db.page<Lease>(access.visible_leases(reader), "id", paging.page())
+  turns.read(:quick, () => db.page<Lease>(access.visible_leases(reader), "id", paging.page()))
 }
 
 fn add_lease(farmer: Farmer, edit tx: Tx, new: Details) -> Created<Lease> {

@@ -14,15 +14,15 @@ import server/verbs { Verbs }
 import ./access { Loads, Office, Reader }
 import ./amounts { Pounds, Usd }
 import ./calendar { Day }
-import ./long_reads
 import ./sharing { Line, Part, Share }
+import ./turns
 
 pub fn add_routes(edit router: http.Router<Text>) {
-  router.with(http.Options { time_limit: long_reads.time_limit }, slow => {
-    slow.read("GET /loads", list_loads)
+  turns.add_read(edit router, "GET /loads", list_loads)
+  turns.add_read(edit router, "GET /loads/:id", (reader: Reader, id: Int) => {
+    turns.snapshot(:quick, tx => show_load(reader, edit tx, id))
   })
 
-  router.query("GET /loads/:id", show_load)
   router.change("POST /loads", add_load)
   router.change("PUT /loads/:id", replace_load)
   router.change("DELETE /loads/:id", remove_load)
@@ -52,14 +52,11 @@ Filter is http.Query { null_is_none = false }
 
 fn list_loads(reader: Reader, filter: Filter, paging: owned.Wanted<100>) -> Page<Heading> {
   loads = access.visible_loads(reader, filter.pond_id)
-  if filter.pond_id is none and not reader.is_landowner() { return latest_first(loads, paging) }
 
   // To fill a page with some ponds' loads, this may have to look at every share there has been.
-  long_reads.in_turn(:ponds_loads, () => latest_first(loads, paging))
-}
-
-fn latest_first(loads: sql.Rows<Heading>, paging: owned.Wanted<100>) -> Page<Heading> {
-  db.page<Heading>(loads, "day desc, id desc", paging.page())
+  is_of_some_ponds = filter.pond_id is not none or reader.is_landowner()
+  kind: turns.Kind = if is_of_some_ponds { :ponds_loads } else { :quick }
+  turns.read(kind, () => db.page<Heading>(loads, "day desc, id desc", paging.page()))
 }
 
 fn show_load(reader: Reader, edit tx: Tx, id: Int) -> Load {

@@ -14,14 +14,14 @@ import ./accounts
 import ./amounts { Usd }
 import ./calendar { Day }
 import ./ledger
-import ./long_reads
+import ./turns
 
 pub fn add_routes(edit router: http.Router<Text>) {
-  router.read("GET /payments", list_payments)
+  turns.add_read(edit router, "GET /payments", list_payments)
   router.change("DELETE /payments/:id", remove_payment)
 
   // This reads every run that the landowner's leases have covered.
-  router.with(http.Options { time_limit: long_reads.time_limit }, slow => {
+  router.with(http.Options { time_limit: turns.time_limit }, slow => {
     slow.change("POST /payments", add_payment)
   })
 }
@@ -32,7 +32,10 @@ data Check is Json, Row { landowner_id: Int, day: Day, amount: Amount }
 data Payment is Json, Row { id: Id<Payments>, details: format.Flat<Check> }
 
 fn list_payments(reader: Reader, paging: owned.Wanted<100>) -> Page<Payment> {
-  db.page<Payment>(access.visible_payments(reader), "day desc, id desc", paging.page())
+  turns.read(
+    :quick,
+    () => db.page<Payment>(access.visible_payments(reader), "day desc, id desc", paging.page()),
+  )
 }
 
 // Transactions are serializable, so of two payments at once, one is run again and sees the other.

@@ -10,9 +10,10 @@ import server/row_ids { Id }
 import server/verbs { Verbs }
 import ./access { Farmer, Member, Ponds }
 import ./accounts
+import ./turns
 
 pub fn add_routes(edit router: http.Router<Text>) {
-  router.read("GET /ponds", list_ponds)
+  turns.add_read(edit router, "GET /ponds", list_ponds)
   router.change("POST /ponds", add_pond)
   router.change("PATCH /ponds/:id", change_pond)
 }
@@ -30,7 +31,7 @@ data Pond is Row { id: Id<Ponds>, name: Text, landowner_id: Int? }
 Pond is Json { writes_null = true }
 
 fn list_ponds(member: Member, paging: owned.Wanted<100>) -> Page<Pond> {
-  db.page<Pond>(access.visible_ponds(member), "id", paging.page())
+  turns.read(:quick, () => db.page<Pond>(access.visible_ponds(member), "id", paging.page()))
 }
 
 fn add_pond(farmer: Farmer, edit tx: Tx, new: Details) -> Created<Pond> {

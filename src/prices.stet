@@ -11,12 +11,13 @@ import server/verbs { Verbs }
 import ./access { Crew, Office }
 import ./amounts { UnitPrice }
 import ./calendar { Day }
+import ./turns
 
 pub fn add_routes(edit router: http.Router<Text>) {
-  router.read("GET /prices", list_prices)
+  turns.add_read(edit router, "GET /prices", list_prices)
   router.change("PUT /prices/:item/:from", set_price)
   router.change("DELETE /prices/:item/:from", remove_price)
-  router.read("GET /baits", list_baits)
+  turns.add_read(edit router, "GET /baits", list_baits)
 }
 
 const item_characters = ascii_set("abcdefghijklmnopqrstuvwxyz0123456789-")
@@ -29,7 +30,7 @@ data NewPrice is Json { price: UnitPrice }
 data Bait is Json, Row { name: Text }
 
 fn list_prices(office: Office, paging: owned.Wanted<100>) -> Page<Price> {
-  db.page<Price>(access.prices(office), "item, from_day", paging.page())
+  turns.read(:quick, () => db.page<Price>(access.prices(office), "item, from_day", paging.page()))
 }
 
 fn set_price(office: Office, edit tx: Tx, item: Item, from: Day, new: NewPrice) {
@@ -58,5 +59,5 @@ fn list_baits(crew: Crew, paging: owned.Wanted<100>) -> Page<Bait> {
   baits: sql.Rows<Bait> = """
     select item as name from {access.priced_items(crew)} priced where item not in ('fuel', 'labor')
     """
-  db.page<Bait>(baits, "name", paging.page())
+  turns.read(:quick, () => db.page<Bait>(baits, "name", paging.page()))
 }

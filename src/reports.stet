@@ -9,41 +9,36 @@ import time { Date }
 import server/db { Page, Tx }
 import server/http
 import server/owned
-import server/verbs { Verbs }
 import ./access { Landowner, Reader }
 import ./calendar { Day }
 import ./groups { Dimension, Group, Groups }
 import ./ledger { Statement }
-import ./long_reads
 import ./outcomes { Facts, Outcome }
 import ./ranking { Standing }
 import ./seasons { Comparison }
+import ./turns
 
 pub fn add_routes(edit router: http.Router<Text>) {
-  router.read("GET /reports/runs", report_runs)
+  turns.add_read(edit router, "GET /reports/runs", report_runs)
+  turns.add_read(
+    edit router,
+    "GET /reports/groups",
+    (reader: Reader, period: Period, query: Grouping) => {
+      turns.snapshot(:report, tx => report_groups(reader, edit tx, period, query))
+    },
+  )
 
-  // These aren't `query` routes, since one of those would take a connection before its turn.
-  router.with(http.Options { time_limit: long_reads.time_limit }, slow => {
-    slow.read("GET /reports/groups", (reader: Reader, period: Period, query: Grouping) => {
-      snapshot_in_turn(tx => report_groups(reader, edit tx, period, query))
-    })
-
-    slow.read("GET /reports/ponds", (reader: Reader, period: Period) => {
-      snapshot_in_turn(tx => report_ponds(reader, edit tx, period))
-    })
-
-    slow.read("GET /reports/season", (reader: Reader, period: Period) => {
-      snapshot_in_turn(tx => report_season(reader, edit tx, period))
-    })
-
-    slow.read("GET /reports/rent", (reader: Reader, period: Period) => {
-      snapshot_in_turn(tx => report_rent(reader, edit tx, period))
-    })
+  turns.add_read(edit router, "GET /reports/ponds", (reader: Reader, period: Period) => {
+    turns.snapshot(:report, tx => report_ponds(reader, edit tx, period))
   })
-}
 
-inline fn snapshot_in_turn<R>(report: fn(edit Tx) -> R fails error.Error) -> R {
-  long_reads.in_turn(:report, () => db.snapshot(report))
+  turns.add_read(edit router, "GET /reports/season", (reader: Reader, period: Period) => {
+    turns.snapshot(:report, tx => report_season(reader, edit tx, period))
+  })
+
+  turns.add_read(edit router, "GET /reports/rent", (reader: Reader, period: Period) => {
+    turns.snapshot(:report, tx => report_rent(reader, edit tx, period))
+  })
 }
 
 data OnePond is http.Query { pond_id: Int? = none }
@@ -55,7 +50,7 @@ fn report_runs(reader: Reader, query: OnePond, paging: owned.Wanted<100>) -> Pag
 
   var rows = access.run_facts(reader)
   if query.pond_id is some(id) { rows = rows.where("pond_id = {id}") }
-  page = db.page<Facts>(rows, "day desc, id desc", paging.page())
+  page = turns.read(:runs, () => db.page<Facts>(rows, "day desc, id desc", paging.page()))
   Page { items: page.items.map(outcomes.outcome_of), next: page.next }
 }
 

@@ -12,14 +12,11 @@ import server/verbs { Verbs }
 import ./access { Crew, Member, Runs }
 import ./amounts { Boat, Fahrenheit, Quantity, Sacks, Traps }
 import ./calendar { Day }
-import ./long_reads
 import ./prices { Item }
+import ./turns
 
 pub fn add_routes(edit router: http.Router<Text>) {
-  router.with(http.Options { time_limit: long_reads.time_limit }, slow => {
-    slow.read("GET /runs", list_runs)
-  })
-
+  turns.add_read(edit router, "GET /runs", list_runs)
   router.change("POST /runs", log_run)
   router.change("PATCH /runs/:id", correct_run)
   router.change("DELETE /runs/:id", remove_run)
@@ -66,14 +63,14 @@ fn list_runs(member: Member, filter: Filter, paging: owned.Wanted<100>) -> Page<
   if filter.pond_id is some(pond_id) { runs = runs.where("pond_id = {pond_id}") }
   if filter.from is some(from) { runs = runs.where("day >= {from}") }
   if filter.to is some(to) { runs = runs.where("day <= {to}") }
-  if not filter.unsold { return latest_first(runs, paging) }
+  if not filter.unsold { return latest_first(:runs, runs, paging) }
 
   // To fill a page with unsold runs, this may have to look at every run there has been.
-  long_reads.in_turn(:unsold_runs, () => latest_first(runs.where("sacks_sold < sacks"), paging))
+  latest_first(:unsold_runs, runs.where("sacks_sold < sacks"), paging)
 }
 
-fn latest_first(runs: sql.Rows<Run>, paging: owned.Wanted<100>) -> Page<Run> {
-  db.page<Run>(runs, "day desc, id desc", paging.page())
+fn latest_first(kind: turns.Kind, runs: sql.Rows<Run>, paging: owned.Wanted<100>) -> Page<Run> {
+  turns.read(kind, () => db.page<Run>(runs, "day desc, id desc", paging.page()))
 }
 
 fn log_run(crew: Crew, edit tx: Tx, new: Entry) -> Created<Run> {

@@ -1,0 +1,55 @@
+// A read holds a database connection, for seconds on a large farm. So every read waits its turn,
+// and some connections are always left for signing in and logging runs.
+import error
+import io
+import json
+import serving
+import system
+import server/db { Tx }
+import server/http { Input, Reply }
+import server/marks
+import server/slots
+import server/verbs { Caller, Verbs }
+
+// Each kind has its own turns, so that a quick list doesn't wait for slow ones. One person's limit
+// leaves a turn for someone else.
+pub table Kind | at_once: Int | for_one_person: Int {
+  report       | 4            | 3
+  runs         | 2            | 1
+  unsold_runs  | 2            | 1
+  ponds_loads  | 2            | 1
+  quick        | 2            | 1
+}
+
+// The server has 16 connections.
+expect Kind.all.sum(kind => kind.at_once) <= 12
+
+const longest_wait = 1m
+
+// This includes that wait. Two seasons of 500 runs a day take about 15 seconds. A route that has
+// its own limit also waits apart from the server's short requests, and so can't hold them up.
+pub const time_limit = 2m
+
+// Adds a route whose handler calls `read`.
+pub inline fn add_read<W: Caller<Text>, A: record of Input, R: Reply>(
+  edit router: http.Router<Text>,
+  route: verbs.Route<http.Reads, Text, W, A, R>,
+  handler: exposed fn(
+    W,
+    ..A,
+  ) -> R fails error.Error | json.Error | io.Error | system.FsError allowing serving.Traceless and marks.InRead and marks.Markup,
+) {
+  from handler
+
+  router.with(http.Options { time_limit }, waiting => waiting.read(route, handler))
+}
+
+pub fn read<R>(kind: Kind, f: fn() -> R fails error.Error) -> R {
+  slots.run_when_free(kind.name, () => kind.at_once, longest_wait, kind.for_one_person, f)
+    else fail error.unavailable("Too many long reads are waiting.", code: "busy")
+}
+
+// Unlike a `query` route, this only takes a connection once it has its turn.
+pub inline fn snapshot<R>(kind: Kind, f: fn(edit Tx) -> R fails error.Error) -> R {
+  read(kind, () => db.snapshot(f))
+}
