@@ -141,6 +141,7 @@ pub data Lease is Json {
   last_day: Text = "2026-03-31",
   percent: Quantity? = none,
   per_pound: UnitPrice? = none,
+  former_landowner: Bool? = none,
 }
 
 pub fn Lease.post(self, client: TestClient = farmer()) -> Reply {

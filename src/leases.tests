@@ -151,3 +151,57 @@ test "when a pond is leased as it changes hands, one of the two is refused" {
     expect statuses == [201, 409] or statuses == [409, 200]
   })
 }
+
+fn is_not_the_landowner(reply: Reply) -> Bool {
+  reply.status() == 409 and reply.text_at("code") == "not_the_landowner"
+}
+
+fn rent_of(person: farm.Person) -> Text {
+  person.client.get("/reports/rent?as_of=2026-03-31").json_at("landowners.0.rent")
+}
+
+// East is Ann's, and its run sold for $340. The lease is one of it for March, at 20 percent.
+fn with_sale(scene: fn(farm.Lease, farm.Person, farm.Person)) {
+  farm.with_farm(() => {
+    (ann, bo) = (add_person("ann", "landowner"), add_person("bo", "landowner"))
+    east = add_pond("East", ann.id)
+    run = farm.Trip { pond_id: east, day: "2026-03-10" }.log()
+    expect farm.sell([(run, 4)], 170).status() == 201
+    scene(farm.Lease { pond_id: east, landowner_id: ann.id, percent: 20 }, ann, bo)
+  })
+}
+
+test "a lease with the wrong landowner is refused, so they see nothing and can't be paid" {
+  with_sale((march, ann, bo) => {
+    expect is_not_the_landowner(farm.Lease { ..march, landowner_id: bo.id }.post())
+    expect bo.client.get("/reports/rent?as_of=2026-03-31").int_at("landowners.0.ponds.size") == 0
+    expect farm.pay(bo.id, "2026-03-31", "68").text_at("code") == "more_than_owed"
+
+    added = march.post()
+    expect added.status() == 201 and rent_of(ann) == "68.00"
+    for changes in [`{"landowner_id":3}`, "\{\"pond_id\":{add_pond("Home")}}"] {
+      expect is_not_the_landowner(correct(added.int_at("id"), changes))
+      expect farmer().get("/leases").json_at("items.0") == added.body.trim()
+    }
+  })
+}
+
+test "a former landowner's lease can be corrected, and one that has ended can be added on trust" {
+  with_sale((march, ann, bo) => {
+    id = march.add()
+    expect farm.give_pond(march.pond_id, bo.id).status() == 200
+    expect correct(id, `{"percent":25}`).status() == 200
+    expect correct(id, `{"pond_id":1,"landowner_id":2,"percent":25}`).status() == 200
+    expect rent_of(ann) == "85.00"
+
+    february = farm.Lease { ..march, first_day: "2026-02-01", last_day: "2026-02-28" }
+    expect is_not_the_landowner(february.post())
+    added = farm.Lease { ..february, former_landowner: true }.post()
+    expect added.status() == 201 and not added.contains("former")
+    expect not farmer().get("/leases").contains("former")
+
+    for_good = farm.Lease { ..march, first_day: "2026-04-01", last_day: "2999-12-31" }
+    expect is_not_the_landowner(for_good.post())
+    expect is_not_the_landowner(farm.Lease { ..for_good, former_landowner: true }.post())
+  })
+}
