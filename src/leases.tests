@@ -1,3 +1,4 @@
+import json
 import keys
 import tasks
 import server/scenarios { Reply, move_clock }
@@ -203,5 +204,49 @@ test "a former landowner's lease can be corrected, and one that has ended can be
     for_good = farm.Lease { ..march, first_day: "2026-04-01", last_day: "2999-12-31" }
     expect is_not_the_landowner(for_good.post())
     expect is_not_the_landowner(farm.Lease { ..for_good, former_landowner: true }.post())
+  })
+}
+
+type Way = adding | changing_pond | changing_landowner | changing_both
+
+// It's 23:00 on March 1 in Louisiana, and March 2 in UTC.
+test "no lease is put in anyone's name but the pond's landowner's, unless they're called a former one" {
+  way = each(Way.all)
+  with_pond((march, ann, bo) => {
+    move_clock(20h)
+    (hers, his, home) = (march.pond_id, add_pond("South", bo.id), add_pond("Home"))
+    spare = add_pond("Spare", ann.id)
+    other = add_person("cy", "landowner").id
+    for pond_id in [hers, his, home] {
+      for last_day in ["2027-02-28", "2027-03-01", "2999-12-31"] {
+        for former_landowner in [none, some(false), some(true)] {
+          wanted = farm.Lease { ..march, pond_id, last_day, former_landowner }
+          if way != :adding {
+            _ = farm.Lease {
+              pond_id: if way == :changing_landowner { pond_id } else { spare },
+              landowner_id: if way == :changing_pond { ann.id } else { other },
+              former_landowner: true,
+            }.add()
+          }
+
+          before = farmer().get("/leases")
+          reply = if way == :adding {
+            wanted.post()
+          } else {
+            correct(before.int_at("items.0.id"), json.encode(wanted))
+          }
+
+          after = farmer().get("/leases")
+          if pond_id == hers or former_landowner == true and last_day == "2027-02-28" {
+            expect after.json_at("items.0") == reply.body.trim()
+            expect reply.int_at("pond_id") == pond_id and reply.int_at("landowner_id") == ann.id
+          } else {
+            expect is_not_the_landowner(reply) and after.body == before.body
+          }
+
+          for id in farm.ids(after) { _ = farmer().delete("/leases/{id}") }
+        }
+      }
+    }
   })
 }

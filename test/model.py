@@ -166,6 +166,17 @@ def broken_lease_rule(all_leases):
                 return "two leases in a day"
 
 
+def wrong_name(lease, request):
+    """For a lease that's new, or whose pond or landowner has changed."""
+    is_former = request.get("former_landowner") and lease["last_day"] != FOR_GOOD
+    if lease["landowner_id"] != ponds[lease["pond_id"]]["landowner_id"] and not is_former:
+        return "not_the_landowner"
+
+
+def draw_former():
+    return rng.choice([{}, {"former_landowner": False}] + [{"former_landowner": True}] * 3)
+
+
 def attempt(person, method, path, body, table, key, new):
     """Sets table[key] to `new`, or removes it if that's None. Returns what came of it."""
     old = table.pop(key)
@@ -214,8 +225,10 @@ def remove_price():
 
 def add_lease():
     lease = draw_lease()
-    refusal = broken_lease_rule([*leases.values(), lease])
-    reply = send(someone("farmer"), "POST", "/leases", lease, 409 if refusal else 201)
+    request = {**lease, **draw_former()}
+    refusal = wrong_name(lease, request) or broken_lease_rule([*leases.values(), lease])
+    reply = send(someone("farmer"), "POST", "/leases", request, 409 if refusal else 201)
+    assert (reply.get("code") == "not_the_landowner") == (refusal == "not_the_landowner"), reply
     if not refusal:
         leases[reply["id"]] = lease
     return refusal or "POST leases as farmer"
@@ -227,9 +240,13 @@ def correct_lease():
         return attempt(farmer, "DELETE", f"/leases/{id}", None, leases, id, None)
     changes = dict(rng.sample(list(draw_lease().items()), 2))
     new = {**leases[id], **changes}
+    changes.update(draw_former())
     if new["last_day"] < new["first_day"]:
         send(farmer, "PATCH", f"/leases/{id}", changes, 400)
         return "ends before it begins"
+    if any(new[name] != leases[id][name] for name in ["pond_id", "landowner_id"]) and wrong_name(new, changes):
+        assert send(farmer, "PATCH", f"/leases/{id}", changes, 409)["code"] == "not_the_landowner"
+        return "corrected to the wrong name"
     return attempt(farmer, "PATCH", f"/leases/{id}", changes, leases, id, new)
 
 
@@ -615,4 +632,5 @@ with server():
         "a sold run is gone", "sold before it was landed", "sold twice", "no price",
         "POST leases as farmer", "PATCH leases as farmer", "DELETE leases as farmer",
         "two leases in a day", "not the pond's landowner", "ends before it begins",
+        "not_the_landowner", "corrected to the wrong name",
     }, outcomes
