@@ -33,6 +33,8 @@
 14. Every sale of sacks from a landowner's ponds is in their list of loads, once.
 15. The shares that a landowner is shown for a run add up to that run's pounds and revenue in their
     reports, to the cent.
+16. No lease is put in the name of anyone but the pond's landowner, unless I say that they're a former
+    one.
 
 ## Other rules
 - A day is a date in Louisiana, from 2000 to 2999. A run, a load or a payment can't be dated in the
@@ -86,8 +88,9 @@
 - A lease covers its first and last days. Its `percent` is from 0 to 100, to two places, and its
   `per_pound` is a price. Both are 0 by default. An unknown pond, an account that isn't a landowner's
   or a last day before the first gets 400. A change to a lease or a pond that breaks rule 13 gets 409.
-- A lease that has ended may be with any landowner, whose statement then has those days' runs. Any of
-  a lease's fields can be corrected.
+- Any of a lease's fields can be corrected. Rule 16 is checked when a lease is added, or its pond or
+  landowner gets another value. That comes after the checks that give 400, and before the one for
+  shared days. `former_landowner` goes by the lease's last day as corrected, and a null gets 400.
 - A run goes by the lease that covers its pond on its day, whenever it's sold. With none, its rent is 0.
 - A run's rent is `percent` of all its revenue so far, plus `per_pound` for its pounds so far. Each of
   the two is rounded once, to the cent, half up. It can come to more than the run sold for.

@@ -133,7 +133,7 @@ test "a load follows its pond to a new landowner, whoever had the lease" {
     expect ids(bo.client.get("/loads")) == [1] and bo.client.get("/loads/1").status() == 200
     expect ids(ann.client.get("/loads")) == [] and ann.client.get("/loads/1").status() == 404
 
-    _ = Lease { pond_id: north, landowner_id: ann.id, percent: 20 }.add()
+    _ = Lease { pond_id: north, landowner_id: ann.id, percent: 20, former_landowner: true }.add()
     expect rent_line(ann.client, "rent") == "56.00"
     expect ids(ann.client.get("/loads")) == [] and ann.client.get("/loads/1").status() == 404
   })

@@ -35,12 +35,17 @@ data Details is Json, Row {
 data Lease is Json, Row { id: Id<Leases>, details: format.Flat<Details> }
 data Editable is Row { id: Int, details: Details }
 
+// `former_landowner` is only for this request, and isn't kept.
+data Request is Json { details: format.Flat<Details>, former_landowner: Bool = false }
+
 fn list_leases(reader: Reader, paging: owned.Wanted<100>) -> Page<Lease> {
   turns.read(:quick, () => db.page<Lease>(access.visible_leases(reader), "id", paging.page()))
 }
 
-fn add_lease(farmer: Farmer, edit tx: Tx, new: Details) -> Created<Lease> {
+fn add_lease(farmer: Farmer, edit tx: Tx, request: Request) -> Created<Lease> {
+  new = request.details.value
   check_details(edit tx, farmer, new)
+  check_whose(edit tx, farmer, request)
   Created(row.required(tx.execute_one<Lease>("""
     insert into {access.leases_to_manage(farmer)} (
       pond_id, landowner_id, first_day, last_day, percent, per_pound)
@@ -51,11 +56,17 @@ fn add_lease(farmer: Farmer, edit tx: Tx, new: Details) -> Created<Lease> {
     """)))
 }
 
-fn correct_lease(farmer: Farmer, edit tx: Tx, id: Int, patch: http.Patch<Details>) -> Lease {
+fn correct_lease(farmer: Farmer, edit tx: Tx, id: Int, patch: http.Patch<Request>) -> Lease {
   leases = access.leases_to_manage(farmer)
   lease = error.found(tx.find<Editable>(leases, id))
-  details = patch.applied_to(lease.details)
+  request = patch.applied_to(Request { details: format.Flat(lease.details) })
+  details = request.details.value
   check_details(edit tx, farmer, details)
+  if details.pond_id != lease.details.pond_id
+      or details.landowner_id != lease.details.landowner_id {
+    check_whose(edit tx, farmer, request)
+  }
+
   tx.save(leases, lease, Editable { id, details })
   row.required(tx.find<Lease>(leases, id))
 }
@@ -75,4 +86,21 @@ fn check_details(edit tx: Tx, farmer: Farmer, details: Details) {
   }
 
   accounts.check_is_landowner(edit tx, farmer.reader(), details.landowner_id)
+}
+
+// A pond's past landowners aren't kept, so the farmer's word is taken for a lease that has ended.
+fn check_whose(edit tx: Tx, farmer: Farmer, request: Request) {
+  lease = request.details.value
+  if request.former_landowner and lease.last_day < calendar.today() { return }
+
+  their_pond = tx.one<Int>("""
+    select id from {access.ponds_to_manage(farmer)}
+    where id = {lease.pond_id} and landowner_id = {lease.landowner_id}
+    """)
+  if their_pond is none {
+    fail error.conflict(
+      "That isn't the pond's landowner. If they were, and the lease has ended, set former_landowner.",
+      code: "not_the_landowner",
+    )
+  }
 }

@@ -74,15 +74,16 @@ test "a lease needs a pond, a landowner, days in order and terms in range" {
 }
 
 test "two leases of one pond never share a day" {
-  with_pond((march, _, bo) => {
+  with_pond((march, ann, bo) => {
     first = farm.Lease { ..march, first_day: "2026-03-05", last_day: "2026-03-10" }.add()
     later = farm.Lease { ..march, first_day: "2026-03-11", last_day: "2026-03-20" }
     expect farm.Lease { ..later, first_day: "2026-03-10" }.post().status() == 409
-    expect farm.Lease { ..march, landowner_id: bo.id }.post().status() == 409
+    expect farm.Lease { ..march, landowner_id: bo.id, former_landowner: true }.post().status()
+      == 409
     expect later.post().status() == 201
     expect correct(first, `{"last_day":"2026-03-11"}`).status() == 409
 
-    elsewhere = farm.Lease { ..march, pond_id: add_pond("South") }.add()
+    elsewhere = farm.Lease { ..march, pond_id: add_pond("South", ann.id) }.add()
     expect correct(elsewhere, `{"pond_id":1}`).status() == 409
   })
 }

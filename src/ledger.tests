@@ -137,8 +137,9 @@ test "a pond has one line for all its leases, even if its runs owe nothing" {
 test "rent is on just one statement, even as its lease passes to another landowner" {
   with_pond((lease, _, _) => {
     _ = (Lease { ..lease, percent: 25 }.add(), good_run(1, march(1)))
+    to_bo = `{"landowner_id":3,"former_landowner":true}`
     replies = simulate(only: [], () => tasks.map_index(2, i => {
-      if i == 0 { farmer().patch("/leases/1", `{"landowner_id":3}`) } else { report(farmer()) }
+      if i == 0 { farmer().patch("/leases/1", to_bo) } else { report(farmer()) }
     }))
 
     expect replies[0].status() == 200
