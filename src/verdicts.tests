@@ -126,3 +126,46 @@ test "two boats on a day are two runs in the totals, but one for verdicts and in
     expect intervals(7) == ["2 3 240.00"]
   })
 }
+
+// Each of these runs lands 4 sacks, which are sold in a load of their own.
+fn run_for(days: [Int], revenue: Quantity) {
+  for day in days {
+    expect sell([(land(day, 4), 4)], revenue, price: 1).status() == 201
+  }
+}
+
+// Every 2 days, three runs make $400 each. The next sells for `ninth`, and two more lose $80 each.
+fn run_until_it_drops(ninth: Quantity = 20) {
+  run_for([1], 140)
+  run_for([3, 5, 7], 500)
+  run_for([9], ninth)
+  run_for([11, 13], 20)
+}
+
+test "an interval that has stopped paying gives way to one that pays" {
+  with_pond(() => {
+    run_until_it_drops()
+    run_for([17, 21, 25], 150)
+    expect told(25) == ("worth_running", "4")
+    expect intervals(25) == ["2 6 960.00", "4 3 150.00"]
+    expect told(11) == ("worth_running", "2")
+  })
+}
+
+test "an interval's latest three runs may break even, but not lose a cent" {
+  breaks_even = each(true, false)
+  with_pond(() => {
+    run_until_it_drops(ninth: if breaks_even { 260 } else { 259.99 })
+    run_for([17, 21, 25], 150)
+    expect told(25) == ("worth_running", if breaks_even { "2" } else { "4" })
+  })
+}
+
+test "a pond has no best interval if the only one with enough runs has stopped paying" {
+  with_pond(() => {
+    run_until_it_drops()
+    run_for([16, 20, 25], 150)
+    expect told(25) == ("worth_running", "null")
+    expect intervals(25) == ["2 6 960.00", "3 1 50.00", "4 1 50.00", "5 1 50.00"]
+  })
+}
