@@ -85,6 +85,17 @@ spec fn heeds_losses(verdict: Verdict, best_days: Int?, lately: [Workday]) -> Bo
   }
 }
 
+// Nor at an interval whose own latest three runs lost money, however the other intervals have done.
+spec fn heeds_interval_losses(best_days: Int?, lately: [Workday]) -> Bool {
+  if best_days is some(best) {
+    tried = at_interval(sold_out(lately), best)
+    every first in tried {
+      since = tried.filter(run => run.day >= first.day)
+      if since.size == 3 { margin_of(since) >= 0 }
+    }
+  }
+}
+
 // Nobody is told anything of a pond while more of its catches are waiting than have been sold.
 spec fn waits_for_sales(verdict: Verdict, best_days: Int?, lately: [Workday]) -> Bool {
   waiting = lately.count(run => run.sacks > 0 and not run.is_settled)
@@ -115,6 +126,7 @@ pub spec fn is_advice_on(verdict: Verdict, best_days: Int?, runs: [Outcome], as_
   is_supported(best_days, lately)
     and is_verdict_on(verdict, best_days, lately)
     and heeds_losses(verdict, best_days, lately)
+    and heeds_interval_losses(best_days, lately)
     and waits_for_sales(verdict, best_days, lately)
     and rests_on_three_days(verdict, best_days, by_boat)
 }

@@ -28,6 +28,7 @@ proof fn rule_does_no_harm(verdict: Verdict, best_days: Int?, lately: [Workday],
   require workdays.are_workdays_of(lately, runs)
   require is_supported(best_days, lately), is_verdict_on(verdict, best_days, lately)
   claim heeds_losses(verdict, best_days, lately)
+  claim heeds_interval_losses(best_days, lately)
   claim waits_for_sales(verdict, best_days, lately)
   claim rests_on_three_days(verdict, best_days, runs)
 

@@ -414,7 +414,8 @@ def standing(some, as_of):
         margin = total(tried, "margin")
         pay = Fraction(margin) / trap_days(tried)
         intervals.append({"days": days, "runs": len(tried), "margin": margin, "margin_per_trap_day": rounded(pay, 4)})
-        if len(tried) >= 3 and margin >= 0:
+        its_latest = sorted(tried, key=lambda run: run["day"])[-3:]
+        if len(tried) >= 3 and margin >= 0 and total(its_latest, "margin") >= 0:
             paying.append((pay, days))
     latest = sorted(settled, key=lambda run: run["day"])[-3:]
     caught = [run for run in combined if run["sacks"]]
