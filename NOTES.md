@@ -13,7 +13,8 @@
 2. No sack is sold twice, and none is sold that wasn't landed.
 3. A catch rate is total catch over total traps emptied, and never an average of runs' rates.
 4. A margin is what the catch sold for, less all of its bait, fuel, labor and rent.
-5. I'm never told to run at an interval that has too few recent runs behind it, or that lost money.
+5. I'm never told to run at an interval that has too few recent runs behind it, or that lost money,
+   or whose latest three settled runs lost money together.
 6. A landowner sees nothing of anyone else's ponds, and a hand sees no money. The only exceptions
    are that ids count up across the farm, that a landowner's share of a mixed load shows what its
    average sack weighed and fetched, and that a landowner keeps their own leases, payments and
@@ -71,10 +72,11 @@
   the runs of its first day have none, and support no interval.
 - Totals, rates and groups count each boat's run. For verdicts and intervals, a pond's runs of one
   day are added together and count as one run, which is settled once all of them are.
-- A run is recent if it's from the last 30 days. An interval needs three recent settled runs, which
-  covered their costs together, rent included. Breaking even counts, for a verdict too.
-- The best interval has the most margin for each trap and day in the water. Of two that pay the same,
-  the longer is recommended.
+- A run is recent if it's from the last 30 days. An interval qualifies if it has at least three recent
+  settled runs, which covered their costs together, rent included, and so did the latest three of them.
+  Breaking even counts, for a verdict too.
+- Of those that qualify, the best has the most margin for each trap and day in the water, over all of
+  its recent settled runs. Of two that pay the same, the longer is recommended.
 - A pond is `too_few_runs` if it has fewer than three recent settled runs, or if more than half of
   its recent runs that landed any sacks are unsettled. Otherwise it's `worth_running` if its latest
   three settled runs covered their costs together, and `not_paying` if they didn't. Only a pond

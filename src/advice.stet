@@ -40,15 +40,20 @@ spec fn margin_of(runs: [Workday]) -> Int { runs.sum(run => run.margin.units) }
 spec fn traps_of(runs: [Workday]) -> Int { runs.sum(run => run.traps) }
 spec fn shows_profit(runs: [Workday]) -> Bool { runs.size >= 3 and margin_of(runs) >= 0 }
 
+spec fn still_pays(runs: [Workday]) -> Bool {
+  shows_profit(runs) and shows_profit(runs.last_items(3))
+}
+
 // Whether `days` earned no more for each trap and day than `best` did.
 spec fn pays_no_more(runs: [Workday], days: Int, best: Int) -> Bool {
   (these, those) = (at_interval(runs, days), at_interval(runs, best))
   margin_of(these) * (traps_of(those) * best) <= margin_of(those) * (traps_of(these) * days)
 }
 
-// Nobody is sent out at an interval that too few runs support, or that lost money.
+// Nobody is sent out at an interval that too few runs support, or that lost money, either in all or
+// on its latest three.
 spec fn is_supported(best_days: Int?, lately: [Workday]) -> Bool {
-  if best_days is some(best) { shows_profit(at_interval(sold_out(lately), best)) }
+  if best_days is some(best) { still_pays(at_interval(sold_out(lately), best)) }
 }
 
 // If any interval qualifies, then one is recommended, and none that qualifies pays better. A longer
@@ -57,7 +62,7 @@ spec fn is_best(best_days: Int?, lately: [Workday]) -> Bool {
   opaque
   known = sold_out(lately)
   every days in 1..366 {
-    if shows_profit(at_interval(known, days)) {
+    if still_pays(at_interval(known, days)) {
       best_days is some(best)
         and pays_no_more(known, days, best)
         and (days <= best or not pays_no_more(known, best, days))
@@ -179,15 +184,19 @@ fn verdict_on(recent: [Workday], settled: [Workday]) -> Verdict {
   is_mostly_unsold = 2 * caught.count(run => not run.is_settled) > caught.size
   if settled.size < enough_runs or is_mostly_unsold { return :too_few_runs }
 
-  margin = settled.last_items(enough_runs).sum(run => run.margin.units)
-  if margin >= 0 { :worth_running } else { :not_paying }
+  if latest_covered_costs(settled) { :worth_running } else { :not_paying }
+}
+
+// `settled` is in order of day.
+fn latest_covered_costs(settled: [Workday]) -> Bool {
+  settled.last_items(enough_runs).sum(run => run.margin.units) >= 0
 }
 
 // Of two that pay the same, the longer wins, since it takes fewer trips.
 fn best_interval(settled: [Workday]) -> DaysInWater? {
-  claim if result is some(best) { shows_profit(at_interval(settled, best)) }
+  claim if result is some(best) { still_pays(at_interval(settled, best)) }
   claim every days in 1..366 {
-    if shows_profit(at_interval(settled, days)) {
+    if still_pays(at_interval(settled, days)) {
       result is some(best)
         and pays_no_more(settled, days, best)
         and (days <= best or not pays_no_more(settled, best, days))
@@ -197,11 +206,11 @@ fn best_interval(settled: [Workday]) -> DaysInWater? {
   var best: Interval? = none
   for days in 1..366 {
     invariant if best is some(leader) {
-      describes(leader, settled) and shows_profit(at_interval(settled, leader.days))
+      describes(leader, settled) and still_pays(at_interval(settled, leader.days))
     }
 
     invariant every earlier in 1..days {
-      if shows_profit(at_interval(settled, earlier)) {
+      if still_pays(at_interval(settled, earlier)) {
         best is some(leader)
           and pays_no_more(settled, earlier, leader.days)
           and (earlier <= leader.days or not pays_no_more(settled, leader.days, earlier))
@@ -210,9 +219,10 @@ fn best_interval(settled: [Workday]) -> DaysInWater? {
 
     interval = interval_of(settled, days)
     if interval.runs < enough_runs or interval.margin < 0 { continue }
+    if not latest_covered_costs(settled.filter(run => run.days_in_water == some(days))) { continue }
     if best is some(leader) and leader.pays_more_than(interval) { continue }
     prove every earlier in 1..days {
-      if shows_profit(at_interval(settled, earlier)) { pays_no_more(settled, earlier, days) }
+      if still_pays(at_interval(settled, earlier)) { pays_no_more(settled, earlier, days) }
     } by {
       if best is some(leader) { pay_is_transitive(settled, earlier, leader.days, days) }
     }

@@ -101,3 +101,20 @@ test "many boats' unsold catch on one day is one unsettled run" {
   advice = advice_on_dated(days + List.filled(19, run(unsold_sacks: 4)))
   expect advice.verdict == :worth_running and advice.intervals[0].runs == 3
 }
+
+test "an interval has to have covered its costs both in all and on its latest three runs" {
+  expect advice_on(three(400, 2) + three(-1, 2) + three(50, 4)).best_days == 4
+  expect advice_on(three(-400, 2) + three(300, 2) + three(50, 4)).best_days == 4
+  expect advice_on(three(-400, 2) + three(600, 2) + three(50, 4)).best_days == 2
+
+  // It's still compared by all of its runs.
+  expect advice_on(three(400, 2) + three(1, 2) + three(50, 4)).best_days == 2
+}
+
+test "an interval's latest three runs are its last three settled days, with all of their boats" {
+  days = in_a_row(three(400, 2) + three(-80, 2) + [run(margin: 900)] + three(50, 4))
+  expect advice_on_dated(days.reversed()).best_days == 2
+  expect advice_on_dated(days + [run(unsold_sacks: 1, day: "2027-02-26")]).best_days == 4
+  expect advice_on_dated(days + [run(margin: -740, day: "2027-02-24")]).best_days == 2
+  expect advice_on_dated(days + [run(margin: -740.01, day: "2027-02-24")]).best_days == 4
+}

@@ -32,7 +32,10 @@ proof fn rule_does_no_harm(verdict: Verdict, best_days: Int?, lately: [Workday],
   claim waits_for_sales(verdict, best_days, lately)
   claim rests_on_three_days(verdict, best_days, runs)
 
-  latest_three_are_last(lately)
+  prove workdays.are_in_order(sold_out(lately))
+
+  latest_three_are_last(sold_out(lately))
+  if best_days is some(best) { latest_three_are_last(at_interval(sold_out(lately), best)) }
   catches_are_sold_or_waiting(lately)
   three_workdays_are_three_days(verdict, best_days, lately, runs)
 }
@@ -45,16 +48,13 @@ proof fn catches_are_sold_or_waiting(lately: [Workday]) {
 }
 
 // If just three settled runs are on or after some day, then they're the last three in the list.
-proof fn latest_three_are_last(lately: [Workday]) {
-  require workdays.are_in_order(lately)
-
-  spec known = sold_out(lately)
+proof fn latest_three_are_last(known: [Workday]) {
+  require workdays.are_in_order(known)
   claim every first in known {
     since = known.filter(run => run.day >= first.day)
     if since.size == 3 { since == known.last_items(3) }
   }
 
-  prove workdays.are_in_order(known)
   prove every at, first in known { known.filter(run => run.day >= first.day) == known[at..] } by {
     prove known == known[..at] + known[at..]
     prove known[..at].filter(run => run.day >= first.day) == []
