@@ -68,10 +68,10 @@ def write_promptly(method, path, body, token=ADMIN_TOKEN):
 
 
 with server():
-    call("POST", "/ponds", {"name": "North"})
     offices = [add_person("office") for _ in range(CONNECTIONS)]
     landowner = add_person("landowner")
     lessor = call("POST", "/accounts", {"name": "Ann", "role": "landowner"})[1]["id"]
+    call("POST", "/ponds", {"name": "North", "landowner_id": lessor})
     call("POST", "/leases", {"pond_id": 1, "landowner_id": lessor, "first_day": "2026-03-01", "last_day": "2026-03-31"})
 
     # However many people ask for them, other reads and writes go on.
