@@ -1,7 +1,7 @@
 #!/usr/bin/env python3
-"""Has hands log runs on a farm of 2,500 runs a day, while a crowd keeps the built server busy.
-It takes about seven minutes, and needs psql, the built server in PROGRAM, a free port in PORT and an
-empty database in DATABASE_URL."""
+"""Has hands log runs on a farm of 2,500 runs a day, while crowds of reads and then of checks keep
+the built server busy. It takes about seven minutes, and needs psql, the built server in PROGRAM, a
+free port in PORT and an empty database in DATABASE_URL."""
 import itertools
 import os
 import sys
@@ -26,6 +26,7 @@ analyze;
 """
 
 Answer = namedtuple("Answer", "status reply seconds")
+Landowner = namedtuple("Landowner", "id token")
 ponds_to_run = itertools.count(301)
 
 
@@ -72,9 +73,63 @@ def read_in_a_crowd(path):
         assert answer.reply == alone[token] or was_busy(answer), answer
 
 
+def add_landowner(pond_ids):
+    """They lease these ponds for both seasons, and are owed $6,000. Returns their id and token."""
+    id, token = add_account("landowner")
+    for pond_id in pond_ids:
+        call("PATCH", f"/ponds/{pond_id}", {"landowner_id": id})
+        call("POST", "/leases", {
+            "pond_id": pond_id, "landowner_id": id, "first_day": "2024-09-01", "last_day": "2026-08-31", "percent": 20,
+        })
+    [run] = get(f"/runs?pond_id={pond_ids[0]}&limit=1")["items"]
+    call("POST", "/loads", {
+        "day": "2026-08-31", "buyer": "Guidry", "runs": [{"run_id": run["id"], "sacks": 4}],
+        "grades": [{"grade": "large", "pounds": 10_000, "price": 3}],
+    })
+    return Landowner(id, token)
+
+
+def pay(landowner):
+    return timed("POST", "/payments", {"landowner_id": landowner.id, "day": "2026-08-31", "amount": 1})
+
+
+def balance(landowner):
+    return get("/reports/rent?as_of=2026-08-31", landowner.token)["landowners"][0]["balance"]
+
+
+def pay_amid_other_checks(ann, bo):
+    """Bo is paid every second, from before her check is entered until it's answered."""
+    with ThreadPoolExecutor(130) as pool:
+        his = [pool.submit(pay, bo)]
+        time.sleep(0.5)
+        hers = pool.submit(pay, ann)
+        while not hers.done():
+            time.sleep(0.5)
+            his.append(pool.submit(pay, bo))
+            time.sleep(0.5)
+    tell("POST /payments", [hers.result()])
+    assert all(check.result().status == 201 for check in [hers, *his]), hers.result()
+    assert (balance(ann), balance(bo)) == (5_999, 6_000 - len(his))
+
+
+def pay_in_a_crowd(ann):
+    before = balance(ann)
+    with ThreadPoolExecutor(25) as pool:
+        pending = pool.map(pay, [ann] * 25)
+        hands_log_runs()
+        answers = list(pending)
+    tell("POST /payments", answers)
+    assert all(answer.status == 201 or was_busy(answer) for answer in answers), answers
+    assert balance(ann) == before - sum(answer.status == 201 for answer in answers)
+
+
 with server():
     landowners = [add_account("landowner")[1] for _ in range(50)]
     hands = [add_account("hand")[1] for _ in range(6)]
     fill(FILL)
     read_in_a_crowd("/reports/runs")
     read_in_a_crowd("/runs")
+
+    ann, bo = add_landowner(range(1, 226)), add_landowner([226])
+    pay_amid_other_checks(ann, bo)
+    pay_in_a_crowd(ann)
