@@ -3,6 +3,7 @@
 
 import cores
 import keys
+import semaphore
 import settings
 import system
 import server/config
@@ -29,6 +30,9 @@ claim before ledger.statement(_, _, _, _) inside slots.run_when_free { true }
 // Every list and report holds a turn, however quick it usually is.
 claim before db.page(_, _, _) inside slots.run_when_free { true }
 claim before db.snapshot(_, _) inside slots.run_when_free { true }
+
+// So does whatever works out what a landowner is owed.
+claim before ledger.owed(_, _, _) inside semaphore.with_permit { true }
 
 fn add_routes(edit router: http.Router<Text>) {
   accounts.add_routes(edit router)

@@ -1,6 +1,6 @@
 #!/usr/bin/env python3
-"""Checks on the built server that no read can crowd out a write. A lock on the tables that it reads
-makes it last for as long as the test likes. Needs psql."""
+"""Checks on the built server that no read or check can crowd out a write. A lock on the tables
+that it reads makes it last for as long as the test likes. Needs psql."""
 import contextlib
 import os
 import re
@@ -117,3 +117,18 @@ with server():
     with stalled([(path, token) for path in ["/runs", "/reports/runs", *LONG_READS] for token in offices]):
         for path in ["/ponds", "/baits"]:
             call("GET", path, token=hand)
+
+    # Nor do checks hold up a write, even on top of every kind of read. Those that were entered first
+    # are saved first, whoever entered the later ones.
+    call("PATCH", "/leases/1", {"percent": 50})
+    check = {"landowner_id": lessor, "day": "2026-03-31", "amount": 1}
+    with ThreadPoolExecutor(3 * CONNECTIONS) as pool:
+        with stalled([(path, token) for path in reads for token in farmers], ALL_BUT_ACCOUNTS):
+            earlier = [pool.submit(call, "POST", "/payments", check, token=offices[0]) for _ in offices]
+            time.sleep(2)
+            later = [pool.submit(call, "POST", "/payments", check, token=token) for token in offices + farmers]
+            time.sleep(1)
+            write_promptly("POST", "/accounts", {"name": "Hal", "role": "hand"}, farmers[0])
+            call("POST", "/payments", check, [403], hand)
+    earlier_ids, later_ids = ([reply.result()[1]["id"] for reply in replies] for replies in [earlier, later])
+    assert max(earlier_ids) < min(later_ids), (earlier_ids, later_ids)
