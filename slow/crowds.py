@@ -6,6 +6,7 @@ import itertools
 import os
 import sys
 import time
+import uuid
 from collections import Counter, namedtuple
 from concurrent.futures import ThreadPoolExecutor
 
@@ -27,12 +28,12 @@ analyze;
 
 Answer = namedtuple("Answer", "status reply seconds")
 Landowner = namedtuple("Landowner", "id token")
-ponds_to_run = itertools.count(301)
+boats_to_log = itertools.product(range(1, 21), range(1, 501))
 
 
-def timed(method, path, body=None, token=ADMIN_TOKEN):
+def timed(method, path, body=None, token=ADMIN_TOKEN, key=None):
     start = time.monotonic()
-    return Answer(*call(method, path, body, range(600), token), time.monotonic() - start)
+    return Answer(*call(method, path, body, range(600), token, key), time.monotonic() - start)
 
 
 def tell(what, answers):
@@ -44,14 +45,19 @@ def was_busy(answer):
     return answer.status == 503 and answer.reply["code"] == "busy" and answer.seconds >= 60
 
 
+def log_run(hand, key=None):
+    boat, pond_id = next(boats_to_log)
+    return timed("POST", "/runs", {
+        "pond_id": pond_id, "day": "2026-09-01", "boat": boat, "traps": 400, "sacks": 4,
+        "bait": "shad", "bait_pounds": 92, "fuel_gallons": 6, "labor_hours": 2,
+    }, hand, key)
+
+
 def hands_log_runs():
     """From half a second on, each logs a run, two seconds after the last."""
     def log(at):
         time.sleep(0.5 + 2 * at)
-        return timed("POST", "/runs", {
-            "pond_id": next(ponds_to_run), "day": "2026-09-01", "traps": 400, "sacks": 4,
-            "bait": "shad", "bait_pounds": 92, "fuel_gallons": 6, "labor_hours": 2,
-        }, hands[at])
+        return log_run(hands[at])
 
     with ThreadPoolExecutor(len(hands)) as pool:
         answers = list(pool.map(log, range(len(hands))))
@@ -89,8 +95,8 @@ def add_landowner(pond_ids):
     return Landowner(id, token)
 
 
-def pay(landowner):
-    return timed("POST", "/payments", {"landowner_id": landowner.id, "day": "2026-08-31", "amount": 1})
+def pay(landowner, key=None):
+    return timed("POST", "/payments", {"landowner_id": landowner.id, "day": "2026-08-31", "amount": 1}, key=key)
 
 
 def balance(landowner):
@@ -110,6 +116,20 @@ def pay_amid_other_checks(ann, bo):
     tell("POST /payments", [hers.result()])
     assert all(check.result().status == 201 for check in [hers, *his]), hers.result()
     assert (balance(ann), balance(bo)) == (5_999, 6_000 - len(his))
+
+
+def pay_amid(ann, what, write):
+    """Another write is made five times a second, until her check is answered."""
+    others = []
+    with ThreadPoolExecutor(1) as pool:
+        hers = pool.submit(pay, ann, key=str(uuid.uuid4()))
+        while not hers.done():
+            others.append(write())
+            time.sleep(0.2)
+    tell("POST /payments", [hers.result()])
+    tell(what, others)
+    assert hers.result().status == 201, hers.result()
+    assert all(other.status < 300 and other.seconds < 1 for other in others), others
 
 
 def pay_in_a_crowd(ann):
@@ -133,3 +153,6 @@ with server():
     ann, bo = add_landowner(range(1, 226)), add_landowner([226])
     pay_amid_other_checks(ann, bo)
     pay_in_a_crowd(ann)
+    pay_amid(ann, "POST /runs with a key", lambda: log_run(hands[0], key=str(uuid.uuid4())))
+    mistakes = [pay(bo).reply["id"] for _ in range(600)]
+    pay_amid(ann, "DELETE /payments", lambda: timed("DELETE", f"/payments/{mistakes.pop()}"))

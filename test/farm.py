@@ -15,10 +15,12 @@ def as_json(value):
     return float(value) if isinstance(value, Decimal) else str(value)
 
 
-def call(method, path, body=None, expect=(200, 201, 204), token=ADMIN_TOKEN):
+def call(method, path, body=None, expect=(200, 201, 204), token=ADMIN_TOKEN, key=None):
     """Returns the status and the reply, with its numbers exact."""
     connection = http.client.HTTPConnection("127.0.0.1", int(os.environ["PORT"]), timeout=130)
     headers = {"authorization": f"Bearer {token}", "content-type": "application/json"}
+    if key:
+        headers["idempotency-key"] = key
     text = None if body is None else json.dumps(body, default=as_json, separators=(",", ":"))
     with contextlib.closing(connection):
         connection.request(method, path, text, headers)
