@@ -20,7 +20,7 @@
    average sack weighed and fetched, and that a landowner keeps their own leases, payments and
    statement after losing a pond, with only the runs of their own leases' days.
 7. Every run has a price for its bait, its fuel and its labor on its day.
-8. No number of open lists or reports keeps a hand from logging a run.
+8. No number of open lists, reports or checks keeps a hand from logging a run.
 9. I'm never told that a pond is worth running, or given an interval for it, when its latest three
    settled runs lost money together, or when most of its recent runs with a catch are unsettled.
 10. Several boats on one day never count as more than one run toward the three that a verdict or an
@@ -117,3 +117,7 @@
   four reports on a season at once, statements included, and at most three for one person. It makes two
   at once, and one for one person, of each of these: lists and reports of runs, lists of unsold runs,
   lists of a landowner's or a pond's loads, and all other reads.
+- Each copy of the server takes checks one at a time, in the order that they came. One that has waited
+  a minute gets 503 `busy`, and isn't saved. A bad or a repeated check waits too. Removing one doesn't.
+- A check goes by the rent as it was when its turn came. A correction that's entered while that's being
+  worked out counts as coming after it.

@@ -87,7 +87,7 @@ def add_landowner(pond_ids):
         call("POST", "/leases", {
             "pond_id": pond_id, "landowner_id": id, "first_day": "2024-09-01", "last_day": "2026-08-31", "percent": 20,
         })
-    [run] = get(f"/runs?pond_id={pond_ids[0]}&limit=1")["items"]
+    [run] = get(f"/runs?pond_id={pond_ids[0]}&to=2026-08-31&limit=1")["items"]
     call("POST", "/loads", {
         "day": "2026-08-31", "buyer": "Guidry", "runs": [{"run_id": run["id"], "sacks": 4}],
         "grades": [{"grade": "large", "pounds": 10_000, "price": 3}],

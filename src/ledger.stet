@@ -119,15 +119,22 @@ fn line_of(pond: Pond, runs: [Run]) -> Line {
   }
 }
 
-// All of the landowner's rent less all of their payments, whatever their days.
-pub fn owed(edit tx: Tx, reader: Reader, landowner_id: Int) -> Usd {
+// All of a landowner's rent less all of their payments, whatever their days, as it was at one
+// moment. Only `owed` makes one.
+pub type Owed { pub readonly landowner_id: Int, pub readonly amount: Usd, counted: List<Payment> }
+pub Owed is Equal
+
+pub fn owed(edit tx: Tx, reader: Reader, landowner_id: Int) -> Owed {
   claim if succeeds {
     any read_ponds(_, _, id) returned listed { id == landowner_id and were_read(listed, id) }
   }
 
   claim if succeeds {
     any read_payments(_, _, id) returned payments {
-      id == landowner_id and result.units == rent_of(all_runs_read()) - paid_of(payments)
+      id == landowner_id
+        and result.landowner_id == landowner_id
+        and result.counted == payments
+        and result.amount.units == rent_of(all_runs_read()) - paid_of(payments)
     }
   }
 
@@ -140,7 +147,21 @@ pub fn owed(edit tx: Tx, reader: Reader, landowner_id: Int) -> Usd {
     rent += total_rent(read_runs(edit tx, reader, landowner_id, pond.id))
   }
 
-  rent - total_paid(read_payments(edit tx, reader, landowner_id))
+  counted = read_payments(edit tx, reader, landowner_id)
+  Owed { landowner_id, amount: rent - total_paid(counted), counted }
+}
+
+// Whether the landowner has a payment that `found` didn't count.
+pub fn is_paid_since(edit tx: Tx, reader: Reader, found: Owed) -> Bool {
+  claim if succeeds {
+    any read_payments(_, _, id) returned payments {
+      id == found.landowner_id
+        and result == any payment in payments { not found.counted.has(payment) }
+    }
+  }
+
+  counted = Set.of(found.counted)
+  read_payments(edit tx, reader, found.landowner_id).any(payment => not counted.has(payment))
 }
 
 fn total_rent(runs: [Run]) -> Usd { Usd.units(runs.sum(run => run.rent.units)) }
@@ -149,7 +170,7 @@ fn total_paid(payments: [Payment]) -> Usd { Usd.units(payments.sum(paid => paid.
 
 data Pond is Row { id: Int, name: Text }
 data Run { day: Date, unsold_sacks: Int, pounds: Pounds, revenue: Usd, rent: Usd }
-data Payment is Row { day: Date, amount: Usd }
+data Payment is Row { id: Int, day: Date, amount: Usd }
 
 fn read_ponds(edit tx: Tx, reader: Reader, landowner_id: Int) -> List<Pond> {
   tx.all<Pond>("""
@@ -186,7 +207,8 @@ fn with_rent(run: LeasedRun) -> Run {
 
 fn read_payments(edit tx: Tx, reader: Reader, landowner_id: Int) -> List<Payment> {
   tx.all<Payment>("""
-    select day, amount from {access.visible_payments(reader)} where landowner_id = {landowner_id}
+    select id, day, amount from {access.visible_payments(reader)}
+    where landowner_id = {landowner_id}
     """)
 }
 

@@ -22,6 +22,7 @@ import ./leases
 import ./ledger
 import ./payments
 import ./reports
+import ./turns { CheckLine }
 
 // Only so many reports at once may read runs in bulk, since each holds a connection for seconds.
 claim before db.Tx.all<Facts>(_, _) inside slots.run_when_free { true }
@@ -29,7 +30,7 @@ claim before ledger.statement(_, _, _, _) inside slots.run_when_free { true }
 
 // Every list and report holds a turn, however quick it usually is.
 claim before db.page(_, _, _) inside slots.run_when_free { true }
-claim before db.snapshot(_, _) inside slots.run_when_free { true }
+claim before db.snapshot(_, _) inside slots.run_when_free, semaphore.with_permit { true }
 
 // So does whatever works out what a landowner is owed.
 claim before ledger.owed(_, _, _) inside semaphore.with_permit { true }
@@ -66,16 +67,19 @@ pub fn main() {
   var opened = db.open_from_settings(db.all_serializable())
   opened.migrate<database.Migrations>()
 
-  cores.each(config.core_count(port), _ => {
-    with Db = opened {
-      http.serve(
-        host,
-        port,
-        http_config,
-        request => access.sign_in(request, admin_token),
-        http.json_errors,
-        add_routes,
-      )
-    }
-  })
+  // All cores share the one line.
+  with CheckLine = semaphore.Semaphore.new(1) {
+    cores.each(config.core_count(port), _ => {
+      with Db = opened {
+        http.serve(
+          host,
+          port,
+          http_config,
+          request => access.sign_in(request, admin_token),
+          http.json_errors,
+          add_routes,
+        )
+      }
+    })
+  }
 }

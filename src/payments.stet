@@ -4,25 +4,26 @@ import format
 import json { Json }
 import sql { Row }
 import server/db { Db, Page, Tx }
-import server/http { Created }
+import server/http { Created, SignedIn }
 import server/owned
+import server/repeats
 import server/row
 import server/row_ids { Id }
-import server/verbs { Verbs }
+import server/verbs { NoDatabase, Verbs }
 import ./access { Office, Payments, Reader }
 import ./accounts
 import ./amounts { Usd }
 import ./calendar { Day }
-import ./ledger
+import ./ledger { Owed }
 import ./turns
 
 pub fn add_routes(edit router: http.Router<Text>) {
   turns.add_read(edit router, "GET /payments", list_payments)
   router.change("DELETE /payments/:id", remove_payment)
 
-  // This reads every run that the landowner's leases have covered.
+  // This isn't a `change` route, since one of those would begin its transaction before its turn.
   router.with(http.Options { time_limit: turns.time_limit }, slow => {
-    slow.change("POST /payments", add_payment)
+    slow.writes(post_payments, add_payment_in_turn)
   })
 }
 
@@ -38,11 +39,49 @@ fn list_payments(reader: Reader, paging: owned.Wanted<100>) -> Page<Payment> {
   )
 }
 
-// Transactions are serializable, so of two payments at once, one is run again and sees the other.
-fn add_payment(office: Office, edit tx: Tx, new: Check) -> Created<Payment> {
-  // A check is saved once, and only if this transaction found that its landowner is owed as much.
+data Inputs { new: Check }
+
+const post_payments = http.plan<http.Writes, Text, SignedIn<Text>>(
+  "POST /payments",
+  Office.checks,
+  http.taken_by<Inputs>,
+)
+
+// What this landowner is owed hasn't been read yet, or they've been paid since.
+data MustRead { landowner_id: Int }
+
+// Reading what's owed can take seconds, and other writes would make so long a transaction start
+// again and again. So it's read from a snapshot, between tries of a short one.
+fn add_payment_in_turn(call: http.Call<SignedIn<Text>>) -> http.Response {
+  // Only the office gets a place in line.
+  office = NoDatabase.by_itself(nothing => Office.admit(call.verified(), (), edit nothing))
+  key = repeats.key_sent(call)
+  turns.write_check(() => {
+    var found: Owed? = none
+    loop {
+      return verbs.change_once<http.Router<Text>, Office, Inputs, Created<Payment>>(
+        call,
+        key,
+        :optional,
+        (_, tx) => add_payment(office, edit tx, call.inputs<Inputs>().new, found),
+      ) catch MustRead(wanted) {
+        found = db.snapshot(tx => ledger.owed(edit tx, office.reader(), wanted.landowner_id))
+        continue
+      }
+    }
+  })
+}
+
+// Transactions are serializable, so of two checks that are saved at once by two copies of the
+// server, one is run again and finds that it hasn't counted the other.
+fn add_payment(office: Office, edit tx: Tx, new: Check, found: Owed?) -> Created<Payment> {
+  // A check is saved once, and only if its landowner was found to be owed as much, and this
+  // transaction found that they haven't been paid since.
   claim before save(_, _, saved) {
-    any ledger.owed(_, _, id) returned owed { id == saved.landowner_id and saved.amount <= owed }
+    found is some(owed)
+      and owed.landowner_id == saved.landowner_id
+      and saved.amount <= owed.amount
+      and any ledger.is_paid_since(_, _, asked) returned false { asked == owed }
   }
 
   claim save.calls.size <= 1
@@ -50,7 +89,12 @@ fn add_payment(office: Office, edit tx: Tx, new: Check) -> Created<Payment> {
 
   calendar.check_has_come(new.day)
   accounts.check_is_landowner(edit tx, office.reader(), new.landowner_id)
-  if new.amount > ledger.owed(edit tx, office.reader(), new.landowner_id) {
+  owed = found else fail MustRead { landowner_id: new.landowner_id }
+  if owed.landowner_id != new.landowner_id or ledger.is_paid_since(edit tx, office.reader(), owed) {
+    fail MustRead { landowner_id: new.landowner_id }
+  }
+
+  if new.amount > owed.amount {
     fail error.conflict("That's more than the landowner is owed.", code: "more_than_owed")
   }
 

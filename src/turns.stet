@@ -1,15 +1,22 @@
-// A read holds a database connection, for seconds on a large farm. So every read waits its turn,
-// and some connections are always left for signing in and logging runs.
+// A read or a check holds a database connection, for seconds on a large farm. So each waits its
+// turn, and some connections are always left for signing in and logging runs.
 import error
-import io
-import json
+import semaphore { Semaphore }
 import serving
-import system
+import tasks
 import server/db { Tx }
 import server/http { Input, Reply }
 import server/marks
 import server/slots
 import server/verbs { Caller, Verbs }
+
+const longest_wait = 1m
+
+// This includes that wait. Two seasons of 500 runs a day take about 15 seconds. A route that has
+// its own limit also waits apart from the server's short requests, and so can't hold them up.
+pub const time_limit = 2m
+
+// ## Reads
 
 // Each kind has its own turns, so that a quick list doesn't wait for slow ones. One person's limit
 // leaves a turn for someone else.
@@ -21,23 +28,14 @@ pub table Kind | at_once: Int | for_one_person: Int {
   quick        | 2            | 1
 }
 
-// The server has 16 connections.
+// With one for a check, this leaves 3 of the 16 connections.
 expect Kind.all.sum(kind => kind.at_once) <= 12
-
-const longest_wait = 1m
-
-// This includes that wait. Two seasons of 500 runs a day take about 15 seconds. A route that has
-// its own limit also waits apart from the server's short requests, and so can't hold them up.
-pub const time_limit = 2m
 
 // Adds a route whose handler calls `read`.
 pub inline fn add_read<W: Caller<Text>, A: record of Input, R: Reply>(
   edit router: http.Router<Text>,
   route: verbs.Route<http.Reads, Text, W, A, R>,
-  handler: exposed fn(
-    W,
-    ..A,
-  ) -> R fails error.Error | json.Error | io.Error | system.FsError allowing serving.Traceless and marks.InRead and marks.Markup,
+  handler: exposed fn(W, ..A) -> R fails error.Error allowing serving.Traceless and marks.InRead,
 ) {
   from handler
 
@@ -52,4 +50,15 @@ pub fn read<R>(kind: Kind, f: fn() -> R fails error.Error) -> R {
 // Unlike a `query` route, this only takes a connection once it has its turn.
 pub inline fn snapshot<R>(kind: Kind, f: fn(edit Tx) -> R fails error.Error) -> R {
   read(kind, () => db.snapshot(f))
+}
+
+// ## Checks
+
+// It has one permit, so checks go one at a time, in the order that they came, whoever sent them.
+pub locked port CheckLine = Semaphore
+
+pub fn write_check<R>(f: fn() -> R fails error.Error) -> R {
+  semaphore.with_permit(CheckLine, longest_wait, f) catch tasks.CancelReason(_) {
+    fail error.unavailable("Too many checks are waiting.", code: "busy")
+  }
 }

@@ -11,7 +11,7 @@ from concurrent.futures import ThreadPoolExecutor
 from pathlib import Path
 
 sys.dont_write_bytecode = True
-from farm import ADMIN_TOKEN, add_account, call, server
+from farm import ADMIN_TOKEN, PORT, add_account, call, server
 
 LONG_READS = ["/reports/ponds", "/reports/season", "/reports/groups", "/reports/rent", "/runs?unsold=true", "/loads?pond_id=1"]
 # These are found in the source, so that a route that's added later is tried too.
@@ -132,3 +132,13 @@ with server():
             call("POST", "/payments", check, [403], hand)
     earlier_ids, later_ids = ([reply.result()[1]["id"] for reply in replies] for replies in [earlier, later])
     assert max(earlier_ids) < min(later_ids), (earlier_ids, later_ids)
+
+    # Two copies of the server have each begun to read what's owed. Only one of them pays it out.
+    [statement] = [found for found in call("GET", "/reports/rent")[1]["landowners"] if found["landowner_id"] == lessor]
+    with server(PORT + 1), ThreadPoolExecutor(2) as pool:
+        with locked("share"):
+            whole = {**check, "amount": statement["balance"]}
+            replies = [pool.submit(call, "POST", "/payments", whole, [201, 409], port=port) for port in [PORT, PORT + 1]]
+            wait_until_no_more_begin()
+        paid, refused = sorted((reply.result() for reply in replies), key=lambda reply: reply[0])
+    assert paid[0] == 201 and refused[1].get("code") == "more_than_owed", (paid, refused)

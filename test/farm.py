@@ -9,15 +9,16 @@ from decimal import Decimal
 from urllib.parse import quote
 
 ADMIN_TOKEN = "the-admin-token-for-scripts"
+PORT = int(os.environ["PORT"])
 
 
 def as_json(value):
     return float(value) if isinstance(value, Decimal) else str(value)
 
 
-def call(method, path, body=None, expect=(200, 201, 204), token=ADMIN_TOKEN, key=None):
+def call(method, path, body=None, expect=(200, 201, 204), token=ADMIN_TOKEN, key=None, port=PORT):
     """Returns the status and the reply, with its numbers exact."""
-    connection = http.client.HTTPConnection("127.0.0.1", int(os.environ["PORT"]), timeout=130)
+    connection = http.client.HTTPConnection("127.0.0.1", port, timeout=130)
     headers = {"authorization": f"Bearer {token}", "content-type": "application/json"}
     if key:
         headers["idempotency-key"] = key
@@ -56,13 +57,13 @@ def fill(statements):
 
 
 @contextlib.contextmanager
-def server():
-    process = subprocess.Popen([os.environ["PROGRAM"]], env={**os.environ, "ADMIN_TOKEN": ADMIN_TOKEN})
+def server(port=PORT):
+    process = subprocess.Popen([os.environ["PROGRAM"]], env={**os.environ, "ADMIN_TOKEN": ADMIN_TOKEN, "PORT": str(port)})
     try:
         deadline = time.monotonic() + 60
         while True:
             try:
-                get("/ponds")
+                call("GET", "/ponds", port=port)
                 break
             except ConnectionError:
                 assert process.poll() is None and time.monotonic() < deadline, "it didn't start"
