@@ -1,5 +1,7 @@
 import keys
+import server/db
 import server/scenarios { anonymous }
+import server/test_db
 import ./farm { add_person, farmer, with_server }
 
 with scenarios
@@ -28,5 +30,45 @@ test "a token stops working once it's replaced or revoked" {
     expect farmer().delete("/accounts/{ann.id}/token").status() == 204
     expect ann.client.get("/accounts").status() == 401
     expect farmer().delete("/accounts/99/token").status() == 404
+  })
+}
+
+test "the first farmer's token can't be replaced or revoked, and the refusal says what to do" {
+  with_server(() => {
+    (second, office) = (add_person("fay", "farmer"), add_person("oz", "office").client)
+    path = "/accounts/1/token"
+    for client in [farmer(), second.client] {
+      for reply in [client.delete(path), client.post(path, "")] {
+        expect reply.status() == 409 and reply.text_at("code") == "admin_token"
+        expect reply.text_at("error").contains("ADMIN_TOKEN")
+        expect farmer().get("/accounts").status() == 200
+      }
+    }
+
+    expect office.delete(path).status() == 403 and office.post(path, "").status() == 403
+
+    own = "/accounts/{second.id}/token"
+    replaced = second.client.post(own, "")
+    expect replaced.status() == 201
+    renewed = farm.with_token("fay", replaced.text_at("token"))
+    expect renewed.delete(own).status() == 204
+    expect renewed.get("/accounts").status() == 401
+  })
+}
+
+test "a token that an older build gave out for the first farmer doesn't sign in" {
+  with_server(() => {
+    fay = add_person("fay", "farmer").client
+    with db.Pool = db.new_pool(), db.Db = test_db.of_scene() {
+      _ = db.execute("""
+        with moved as (update account set token_hash = null where id = 2 returning id)
+        update account set token_hash = (select token_hash from account, moved where account.id = 2)
+        where id = 1
+        """)
+    }
+
+    expect test_db.rows("select id from account where token_hash is not null") == [["1"]]
+    expect fay.get("/accounts").status() == 401
+    expect farmer().get("/accounts").status() == 200
   })
 }
