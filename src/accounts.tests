@@ -72,3 +72,29 @@ test "a token that an older build gave out for the first farmer doesn't sign in"
     expect farmer().get("/accounts").status() == 200
   })
 }
+
+test "once any account's token is said to be replaced or revoked, no earlier one signs in" {
+  role = each("first farmer", "farmer", "office", "hand", "landowner")
+  with_server(() => {
+    person = if role == "first farmer" {
+      farm.Person { id: 1, client: farmer() }
+    } else {
+      add_person("pat", role)
+    }
+
+    (manager, path) = (add_person("fay", "farmer").client, "/accounts/{person.id}/token")
+    var holders: List<scenarios.TestClient> = [person.client], valid: Int? = 0
+    for replaces in [true, true, false, false, true, false] {
+      reply = if replaces { manager.post(path, "") } else { manager.delete(path) }
+      if reply.status() == 204 { valid = none }
+      if reply.status() == 201 {
+        valid = holders.size
+        holders.push(farm.with_token("pat", reply.text_at("token")))
+      }
+
+      for at, holder in holders {
+        expect holder.get("/ponds").status() == if valid == at { 200 } else { 401 }
+      }
+    }
+  })
+}
