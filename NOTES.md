@@ -108,8 +108,8 @@
   What's brought forward is rent less payments from all earlier seasons. There's a line, by id, for
   each pond with a run under their leases this season, even if its rent is 0.
 - Leases are listed by id, and payments by latest day and then latest entered.
-- An account's role never changes. ADMIN_TOKEN always signs in as the first farmer, and is only ended
-  by changing that setting.
+- An account's role never changes. Only ADMIN_TOKEN signs in as the first farmer, even if an older
+  build gave out a token for that account. It's only ended by changing that setting.
 - The farm may have 500 ponds, and a report 10,000 groups. A run may have 100,000 traps and 10,000
   sacks, a quantity may be up to 100,000, and a price up to $1,000.
 - The farm won't log thousands of runs a day. Reports serve 2,500 a day, though the limits allow more.

@@ -110,7 +110,7 @@ pub fn Reader.member(self) -> Member { Member { person: @person } }
 pub fn Reader.is_landowner(self) -> Bool { @person.role == :landowner }
 
 // The first migration adds this account, which is a farmer's.
-const admin_id: Str = "1"
+pub const admin_id = 1
 
 data TokenOwner is Row { id: Int, role: Role }
 
@@ -121,11 +121,12 @@ pub fn sign_in(request: http.SignInRequest, admin_token: keys.Key) -> auth.SignI
   }
 
   if proof is not none {
-    return auth.by_proof_lookup(proof, _ => :found(copy admin_id, Int(Role.farmer)))
+    return auth.by_proof_lookup(proof, _ => :found("{admin_id}", Int(Role.farmer)))
   }
 
   auth.by_hash(request.bearer(), hash => {
     owner = Accounts.whole().find_by_token<TokenOwner>("token_hash", hash) else return :unknown
+    if owner.id == admin_id { return :unknown }  // An older build could give it a second token.
     :found("{owner.id}", Int(owner.role))
   })
 }

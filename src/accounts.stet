@@ -39,13 +39,24 @@ fn add_account(farmer: Farmer, edit tx: Tx, new: NewAccount) -> Created<Added> {
 
 // The account's last token stops working.
 fn replace_token(farmer: Farmer, edit tx: Tx, id: Int) -> http.Response {
+  check_token_is_stored(id)
   token = auth.new_token()
   tx.must_change("update {access.accounts(farmer)} set token_hash = {token.hash} where id = {id}")
   http.json_with_token(201, "token", token)
 }
 
 fn revoke_token(farmer: Farmer, edit tx: Tx, id: Int) {
+  check_token_is_stored(id)
   tx.must_change("update {access.accounts(farmer)} set token_hash = null where id = {id}")
+}
+
+fn check_token_is_stored(id: Int) {
+  if id == access.admin_id {
+    fail error.conflict(
+      "That account's token is the setting ADMIN_TOKEN. Change that setting, and restart the server.",
+      code: "admin_token",
+    )
+  }
 }
 
 // Refuses a request whose `landowner_id` field isn't a landowner's.
