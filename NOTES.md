@@ -1,12 +1,7 @@
 # Notes
 
 ## Open questions
-- **May a landowner see the whole ticket of a load that also has sacks from other ponds?** It's taken
-  that they may not, since rule 6 stands, and the whole ticket would show what those ponds caught and
-  earned. They get the load in the office's form, but with only their own part of it (see below).
-- **Does rule 6's "average sack" include its grades?** It's taken that it does, so a landowner sees
-  each grade's price and their part of its pounds. That shows how a mixed load graded as a whole.
-  Leaving its grades out would tell them that it was mixed, and not what their crawfish sold as.
+None.
 
 ## Rules that must always hold
 1. Every pound and every cent of a load goes to one run, once, in proportion to its sacks.
@@ -17,8 +12,9 @@
    or whose latest three settled runs lost money together.
 6. A landowner sees nothing of anyone else's ponds, and a hand sees no money. The only exceptions
    are that ids count up across the farm, that a landowner's share of a mixed load shows what its
-   average sack weighed and fetched, and that a landowner keeps their own leases, payments and
-   statement after losing a pond, with only the runs of their own leases' days.
+   average sack weighed and fetched, with its grades and their prices and whatever can be worked out
+   from those, and that a landowner keeps their own leases, payments and statement after losing a
+   pond, with only the runs of their own leases' days.
 7. Every run has a price for its bait, its fuel and its labor on its day.
 8. No number of open lists, reports or checks keeps a hand from logging a run.
 9. I'm never told that a pond is worth running, or given an interval for it, when its latest three
@@ -57,8 +53,9 @@
   run settles.
 - A landowner reads the loads with sacks from a pond that's theirs now, leased or not. Any other gets
   404, like one that doesn't exist. They get 403 for entering, correcting or removing one.
-- A landowner sees a load as if it had only their own sacks. Its `runs` are theirs, and its `pounds`
-  and `revenue` are those runs' shares added up. Other people's ponds include the farm's own.
+- A landowner sees a load as if it had only their own sacks, and never a mixed load's whole ticket.
+  Its `runs` are theirs, and its `pounds` and `revenue` are those runs' shares added up. Other people's
+  ponds include the farm's own.
 - Those pounds are split among the grades in the ticket's proportions, at the ticket's prices. A
   hundredth that's left over goes to the grade that lost the most by rounding, or else to the first
   of `jumbo`, `large`, `medium`, `peeler` and `field_run`. A grade that comes to no pounds is left out.
