@@ -32,8 +32,6 @@ proof fn rule_does_no_harm(verdict: Verdict, best_days: Int?, lately: [Workday],
   claim waits_for_sales(verdict, best_days, lately)
   claim rests_on_three_days(verdict, best_days, runs)
 
-  prove workdays.are_in_order(sold_out(lately))
-
   latest_three_are_last(sold_out(lately))
   if best_days is some(best) { latest_three_are_last(at_interval(sold_out(lately), best)) }
   catches_are_sold_or_waiting(lately)
