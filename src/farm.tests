@@ -151,6 +151,26 @@ pub fn Lease.post(self, client: TestClient = farmer()) -> Reply {
 // Returns the lease's id.
 pub fn Lease.add(self) -> Int { @post().int_at("id") }
 
+// A farm where Ann has pond 1, and Bo has none. The scene is given a lease of her pond for March,
+// which hasn't been added, and then Ann and Bo.
+pub fn with_pond(name: Str = "North", scene: fn(Lease, Person, Person)) {
+  with_farm(() => {
+    (ann, bo) = (add_person("ann", "landowner"), add_person("bo", "landowner"))
+    scene(Lease { pond_id: add_pond(name, ann.id), landowner_id: ann.id }, ann, bo)
+  })
+}
+
+// That farm, with her pond called East. Its one run, on March 10, has sold for $340. The lease is
+// at 20 percent, so she's owed $68 once it's added.
+pub fn with_sale(scene: fn(Lease, Person, Person)) {
+  with_pond(name: "East", (lease, ann, bo) => {
+    run = Trip { pond_id: lease.pond_id, day: march(10) }.log()
+    sale = graded_ticket([(run, 4)], [("large", 100, 3), ("peeler", 40, 1)], day: march(11))
+    expect farmer().post("/loads", sale).status() == 201
+    scene(Lease { ..lease, percent: 20 }, ann, bo)
+  })
+}
+
 // `amount` is JSON, so that it can be one that isn't allowed.
 pub fn pay(landowner_id: Int, day: Str, amount: Str, client: TestClient = farmer()) -> Reply {
   client.post(

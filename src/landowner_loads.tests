@@ -3,7 +3,7 @@ import keys
 import tasks
 import server/scenarios { TestClient }
 import ./amounts { Quantity, UnitPrice }
-import ./farm { Lease, Person, Trip, add_person, add_pond, farmer, ids, march, sell, with_farm }
+import ./farm { Lease, Person, Trip, add_person, add_pond, farmer, ids, march, sell, with_pond }
 
 with scenarios
 with Keys, KeyChecks = farm.test_keys()
@@ -13,12 +13,10 @@ const east = 2
 const south = 3
 const home = 4
 
-// The scene is given Ann, who has North and East, and Bo, who has South. Home is the farm's own.
-fn with_ponds(scene: fn(Person, Person)) {
-  with_farm(() => {
-    (ann, bo) = (add_person("ann", "landowner"), add_person("bo", "landowner"))
-    _ = (add_pond("North", ann.id), add_pond("East", ann.id))
-    _ = (add_pond("South", bo.id), add_pond("Home"))
+// Ann has East as well as North, and Bo has South. Home is the farm's own.
+fn with_four_ponds(scene: fn(Person, Person)) {
+  with_pond((_, ann, bo) => {
+    _ = (add_pond("East", ann.id), add_pond("South", bo.id), add_pond("Home"))
     scene(ann, bo)
   })
 }
@@ -37,7 +35,7 @@ fn rent_line(client: TestClient, name: Str) -> Text {
 }
 
 test "a landowner reads the ticket for their sacks as it now is, and can't change it" {
-  with_ponds((ann, _) => {
+  with_four_ponds((ann, _) => {
     (office, hand) = (add_person("olive", "office").client, add_person("hal", "hand").client)
     _ = Lease { pond_id: north, landowner_id: ann.id, percent: 20 }.add()
     run = land(north, 4)
@@ -72,7 +70,7 @@ test "a landowner reads the ticket for their sacks as it now is, and can't chang
 }
 
 test "a load from two of a landowner's ponds is listed once" {
-  with_ponds((ann, _) => {
+  with_four_ponds((ann, _) => {
     _ = farmer().post("/loads", ticket([land(north, 3), land(east, 4)], [("large", 250, 2)]))
     for query in ["", "?pond_id={north}", "?pond_id={east}"] {
       expect ann.client.get("/loads{query}").json_at("items")
@@ -86,7 +84,7 @@ test "a load from two of a landowner's ponds is listed once" {
 }
 
 test "a load with none of a landowner's sacks is like one that doesn't exist" {
-  with_ponds((ann, bo) => {
+  with_four_ponds((ann, bo) => {
     for pond in [south, home] { _ = sell([land(pond, 4)], 140, day: march(11)) }
     expect ids(ann.client.get("/loads")) == []
     for id in [1, 2, 999] {
@@ -105,7 +103,7 @@ test "a load with none of a landowner's sacks is like one that doesn't exist" {
 }
 
 test "a landowner's loads come in pages, and their shares add up to the run's" {
-  with_ponds((ann, _) => {
+  with_four_ponds((ann, _) => {
     (run, _) = land(north, 4)
     _ = sell([(run, 2)], 70, day: march(12))
     _ = sell([(run, 1)], 35, day: march(11))
@@ -125,7 +123,7 @@ test "a landowner's loads come in pages, and their shares add up to the run's" {
 }
 
 test "a load follows its pond to a new landowner, whoever had the lease" {
-  with_ponds((ann, bo) => {
+  with_four_ponds((ann, bo) => {
     _ = sell([land(north, 4)], 140, day: march(11))
     expect ann.client.get("/loads/1").status() == 200 and bo.client.get("/loads/1").status() == 404
 
@@ -140,7 +138,7 @@ test "a load follows its pond to a new landowner, whoever had the lease" {
 }
 
 test "a landowner sees a mixed load as if it had only their own sacks" {
-  with_ponds((ann, bo) => {
+  with_four_ponds((ann, bo) => {
     runs = [land(south, 5), land(north, 3), land(home, 4), land(east, 1)]
     _ = farmer().post("/loads", ticket(runs, [("peeler", 150, 1), ("large", 300, 3)]))
 
@@ -165,7 +163,7 @@ test "a landowner sees a mixed load as if it had only their own sacks" {
 }
 
 test "a sale is listed even if the landowner's share of it rounds to nothing" {
-  with_ponds((ann, _) => {
+  with_four_ponds((ann, _) => {
     _ = sell([land(south, 9), land(north, 1)], 0.01, day: march(11))
     expect ids(ann.client.get("/loads")) == [1]
     load = ann.client.get("/loads/1")
@@ -175,7 +173,7 @@ test "a sale is listed even if the landowner's share of it rounds to nothing" {
 }
 
 test "a load that's read as it's corrected is all of one ticket" {
-  with_ponds((ann, _) => {
+  with_four_ponds((ann, _) => {
     (hers, his) = (land(north, 4), land(south, 4))
     _ = farmer().post("/loads", ticket([hers, his], [("large", 200, 3), ("peeler", 80, 1)]))
     before = ann.client.get("/loads/1").body

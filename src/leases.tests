@@ -2,18 +2,10 @@ import json
 import keys
 import tasks
 import server/scenarios { Reply, move_clock }
-import ./farm { add_person, add_pond, farmer, with_server }
+import ./farm { add_person, add_pond, farmer, with_pond, with_sale }
 
 with scenarios
 with Keys, KeyChecks = farm.test_keys()
-
-// Ann has the pond North, and Bo has none.
-fn with_pond(scene: fn(farm.Lease, farm.Person, farm.Person)) {
-  with_server(() => {
-    (ann, bo) = (add_person("ann", "landowner"), add_person("bo", "landowner"))
-    scene(farm.Lease { pond_id: add_pond("North", ann.id), landowner_id: ann.id }, ann, bo)
-  })
-}
 
 fn correct(id: Int, changes: Str) -> Reply { farmer().patch("/leases/{id}", changes) }
 
@@ -160,17 +152,6 @@ fn is_not_the_landowner(reply: Reply) -> Bool {
 
 fn rent_of(person: farm.Person) -> Text {
   person.client.get("/reports/rent?as_of=2026-03-31").json_at("landowners.0.rent")
-}
-
-// East is Ann's, and its run sold for $340. The lease is one of it for March, at 20 percent.
-fn with_sale(scene: fn(farm.Lease, farm.Person, farm.Person)) {
-  farm.with_farm(() => {
-    (ann, bo) = (add_person("ann", "landowner"), add_person("bo", "landowner"))
-    east = add_pond("East", ann.id)
-    run = farm.Trip { pond_id: east, day: "2026-03-10" }.log()
-    expect farm.sell([(run, 4)], 170).status() == 201
-    scene(farm.Lease { pond_id: east, landowner_id: ann.id, percent: 20 }, ann, bo)
-  })
 }
 
 test "a lease with the wrong landowner is refused, so they see nothing and can't be paid" {

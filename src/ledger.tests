@@ -3,19 +3,11 @@ import keys
 import tasks
 import server/scenarios { Reply, TestClient }
 import ./farm {
-  Lease, Person, Trip, add_person, add_pond, farmer, good_run, march, pay, sell, with_farm,
+  Lease, Person, Trip, add_person, add_pond, farmer, good_run, march, pay, sell, with_pond,
 }
 
 with scenarios
 with Keys, KeyChecks = farm.test_keys()
-
-// Ann has pond 1. The scene is given a lease of it for March, to set the terms of.
-fn with_pond(scene: fn(Lease, Person, Person)) {
-  with_farm(() => {
-    (ann, bo) = (add_person("ann", "landowner"), add_person("bo", "landowner"))
-    scene(Lease { pond_id: add_pond("North", ann.id), landowner_id: ann.id }, ann, bo)
-  })
-}
 
 fn report(client: TestClient, as_of: Str = "2026-03-31") -> Reply {
   client.get("/reports/rent?as_of={as_of}")

@@ -1,16 +1,15 @@
 import keys
 import tasks
 import server/scenarios
-import ./farm { Lease, Person, add_person, add_pond, farmer, good_run, march, pay, with_farm }
+import ./farm { Lease, Person, add_person, farmer, good_run, march, pay, with_pond }
 
 with scenarios
 with Keys, KeyChecks = farm.test_keys()
 
 // Ann is owed $140 for four runs, and Bo nothing.
 fn with_rent_due(scene: fn(Person, Person)) {
-  with_farm(() => {
-    (ann, bo) = (add_person("ann", "landowner"), add_person("bo", "landowner"))
-    _ = Lease { pond_id: add_pond("North", ann.id), landowner_id: ann.id, percent: 25 }.add()
+  with_pond((lease, ann, bo) => {
+    _ = Lease { ..lease, percent: 25 }.add()
     for day in [1, 3, 5, 7] { _ = good_run(1, march(day)) }
     scene(ann, bo)
   })

@@ -1,7 +1,7 @@
 // Days are in March 2026, and every run costs $100 before rent.
 import keys
 import server/scenarios
-import ./farm { Lease, Trip, add_person, add_pond, farmer, good_run, march, sell, with_farm }
+import ./farm { Lease, Trip, add_pond, farmer, good_run, march, sell, with_pond }
 
 with scenarios
 with Keys, KeyChecks = farm.test_keys()
@@ -22,14 +22,6 @@ test "a run that's sold in the most loads, each as large as can be, has a rent" 
   expect most.rent() == 10_000_000_000_000
 }
 
-// Ann has pond 1. The scene is given a lease of it for March, to set the terms of.
-fn with_pond(scene: fn(Lease)) {
-  with_farm(() => {
-    ann = add_person("ann", "landowner")
-    scene(Lease { pond_id: add_pond("North", ann.id), landowner_id: ann.id })
-  })
-}
-
 // One field of each run, from the earliest.
 fn of_each_run(name: Str) -> List<Text> {
   runs = farmer().get("/reports/runs")
@@ -37,7 +29,7 @@ fn of_each_run(name: Str) -> List<Text> {
 }
 
 test "rent comes out of margins, and verdicts and intervals follow it" {
-  with_pond(lease => {
+  with_pond((lease, _, _) => {
     for day in [1, 3, 5, 7] { _ = good_run(1, march(day)) }
     expect of_each_run("rent") == ["0.00"; 4] and of_each_run("margin") == ["40.00"; 4]
 
@@ -71,7 +63,7 @@ test "rent comes out of margins, and verdicts and intervals follow it" {
 }
 
 test "rent is rounded on all of a run's loads together, and dead sacks bear none" {
-  with_pond(lease => {
+  with_pond((lease, _, _) => {
     _ = Lease { ..lease, percent: 12.5, per_pound: 0.035 }.add()
     run = Trip { pond_id: 1, day: march(10) }.log()
     _ = sell([(run, 1)], 35, price: 1)
@@ -84,7 +76,7 @@ test "rent is rounded on all of a run's loads together, and dead sacks bear none
 }
 
 test "pounds bear rent if their load fetched anything, though their own share didn't" {
-  with_pond(lease => {
+  with_pond((lease, _, _) => {
     _ = Lease { ..lease, per_pound: 0.10 }.add()
     runs = [10, 11].map(day => (Trip { pond_id: 1, day: march(day), sacks: 1 }.log(), 1))
     _ = sell(runs[..], 10, price: 0.001)
@@ -94,7 +86,7 @@ test "pounds bear rent if their load fetched anything, though their own share di
 }
 
 test "a run goes by the lease that covers its pond on its own day" {
-  with_pond(lease => {
+  with_pond((lease, _, _) => {
     _ = Lease { ..lease, first_day: march(5), last_day: march(10), percent: 20 }.add()
     runs = [4, 5, 10, 11].map(day => good_run(1, march(day)))
     expect of_each_run("rent") == ["0.00", "28.00", "28.00", "0.00"]

@@ -2,20 +2,13 @@
 import keys
 import server/scenarios { Reply }
 import ./amounts { Quantity }
-import ./farm { Trip, add_pond, farmer, march, sell, with_farm }
+import ./farm { Trip, farmer, march, sell, with_pond }
 
 with scenarios
 with Keys, KeyChecks = farm.test_keys()
 
-// Each scene has just this pond.
+// Each scene has just this pond, which has no lease.
 const pond_id = 1
-
-fn with_pond(scene: fn()) {
-  with_farm(() => {
-    expect add_pond("North") == pond_id
-    scene()
-  })
-}
 
 // Returns the run's id.
 fn land(day: Int, sacks: Int, boat: Int = 1) -> Int {
@@ -53,7 +46,7 @@ fn intervals(day: Int) -> List<Text> {
 }
 
 test "a pond that has stopped catching isn't worth running" {
-  with_pond(() => {
+  with_pond((_, _, _) => {
     run_and_sell([1, 3, 5, 7])
     run_empty([10, 13, 16, 19, 22])
     expect told(7) == ("worth_running", "2")
@@ -63,7 +56,7 @@ test "a pond that has stopped catching isn't worth running" {
 }
 
 test "a pond that has begun to catch is worth running, though its month lost money" {
-  with_pond(() => {
+  with_pond((_, _, _) => {
     run_empty([1, 3, 5, 7])
     run_and_sell([9, 12, 16])
     expect told(22) == ("worth_running", "null")
@@ -73,7 +66,7 @@ test "a pond that has begun to catch is worth running, though its month lost mon
 
 test "breaking even counts as covering the costs, and a cent less doesn't" {
   breaks_even = each(true, false)
-  with_pond(() => {
+  with_pond((_, _, _) => {
     run_empty([1, 3])
     _ = sell([(land(5, 9), 9)], if breaks_even { 300 } else { 299.99 }, price: 1)
     expect told(22) == (if breaks_even { "worth_running" } else { "not_paying" }, "null")
@@ -81,7 +74,7 @@ test "breaking even counts as covering the costs, and a cent less doesn't" {
 }
 
 test "empty runs don't write a pond off while most of its catch is unsold" {
-  with_pond(() => {
+  with_pond((_, _, _) => {
     run_empty([1, 3, 5])
     waiting = [7, 9, 11].map(day => land(day, 20))
     expect told(22) == ("too_few_runs", "null")
@@ -94,7 +87,7 @@ test "empty runs don't write a pond off while most of its catch is unsold" {
 }
 
 test "good runs don't make a pond worth running while most of its catch is unsold" {
-  with_pond(() => {
+  with_pond((_, _, _) => {
     run_and_sell([1, 3, 5, 7])
     for day in [9, 11, 13, 15, 17] { sell_sacks(land(day, 2), 1) }
     expect told(15) == ("worth_running", "2")  // Just half are unsettled.
@@ -104,7 +97,7 @@ test "good runs don't make a pond worth running while most of its catch is unsol
 }
 
 test "two boats on a day are two runs in the totals, but one for verdicts and intervals" {
-  with_pond(() => {
+  with_pond((_, _, _) => {
     for boat in [1, 2] { run_and_sell([1, 3, 5], boat) }
     runs = farmer().get("/reports/runs")
     expect List.filled_by(6, at => runs.json_at("items.{at}.days_in_water"))
@@ -143,7 +136,7 @@ fn run_until_it_drops(ninth: Quantity = 20) {
 }
 
 test "an interval that has stopped paying gives way to one that pays" {
-  with_pond(() => {
+  with_pond((_, _, _) => {
     run_until_it_drops()
     run_for([17, 21, 25], 150)
     expect told(25) == ("worth_running", "4")
@@ -154,7 +147,7 @@ test "an interval that has stopped paying gives way to one that pays" {
 
 test "an interval's latest three runs may break even, but not lose a cent" {
   breaks_even = each(true, false)
-  with_pond(() => {
+  with_pond((_, _, _) => {
     run_until_it_drops(ninth: if breaks_even { 260 } else { 259.99 })
     run_for([17, 21, 25], 150)
     expect told(25) == ("worth_running", if breaks_even { "2" } else { "4" })
@@ -162,7 +155,7 @@ test "an interval's latest three runs may break even, but not lose a cent" {
 }
 
 test "a pond has no best interval if the only one with enough runs has stopped paying" {
-  with_pond(() => {
+  with_pond((_, _, _) => {
     run_until_it_drops()
     run_for([16, 20, 25], 150)
     expect told(25) == ("worth_running", "null")
