@@ -89,12 +89,11 @@ data Ticket is Json { day: Text, buyer: Text, grades: List<TicketLine>, runs: Li
 pub fn graded_ticket(
   runs: [(Int, Int)],
   grades: [(Str, Quantity, UnitPrice)],
-  buyer: Str = "Boudreaux's",
   day: Str = "2027-03-01",
 ) -> Text {
   json.encode(Ticket {
     day,
-    buyer,
+    buyer: "Boudreaux's",
     grades: grades.map(((grade, pounds, price)) => TicketLine { grade, pounds, price }),
     runs: runs.map(((run_id, sacks)) => TicketPart { run_id, sacks }),
   })
@@ -107,7 +106,7 @@ pub fn ticket(
   price: UnitPrice = 2,
   day: Str = "2027-03-01",
 ) -> Text {
-  graded_ticket(runs, [("field_run", pounds, price)], day: day)
+  graded_ticket(runs, [("field_run", pounds, price)], day)
 }
 
 pub fn sell(
@@ -119,6 +118,14 @@ pub fn sell(
   farmer().post("/loads", ticket(runs, pounds, price, day))
 }
 
+pub fn sell_graded(
+  runs: [(Int, Int)],
+  grades: [(Str, Quantity, UnitPrice)],
+  day: Str = "2027-03-01",
+) -> Reply {
+  farmer().post("/loads", graded_ticket(runs, grades, day))
+}
+
 // The ids on a page of a list.
 pub fn ids(page: Reply) -> List<Int> {
   List.filled_by(page.int_at("items.size"), at => page.int_at("items.{at}.id"))
@@ -126,11 +133,25 @@ pub fn ids(page: Reply) -> List<Int> {
 
 pub fn march(day: Int) -> Text { "2026-03-{day.zero_pad(2)}" }
 
-// Logs a run that costs $100, and sells it for $140 in a load of its own. Returns the run's id.
-pub fn good_run(pond_id: Int, day: Str) -> Int {
-  id = Trip { pond_id, day }.log()
-  expect sell([(id, 4)], 140, price: 1, day: march(31)).status() == 201
-  id
+pub fn in_march(days: [Int]) -> List<Text> { days.map(march) }
+
+// Logs a run that costs $100. Returns its id and all of its sacks, for a ticket.
+pub fn land(pond_id: Int, sacks: Int, day: Str = "2026-03-10") -> (Int, Int) {
+  (Trip { pond_id, day, sacks }.log(), sacks)
+}
+
+// On each of those days, logs a run that costs $100, and sells its 4 sacks in a load of their own.
+// With these defaults each sells for $140.
+pub fn run_and_sell(
+  pond_id: Int,
+  days: [Text],
+  pounds: Quantity = 140,
+  price: UnitPrice = 1,
+  boat: Int? = none,
+) {
+  for day in days {
+    expect sell([(Trip { pond_id, day, boat }.log(), 4)], pounds, price).status() == 201
+  }
 }
 
 // A lease to add. With these defaults it covers March 2026, and leaves its terms out.
@@ -164,9 +185,8 @@ pub fn with_pond(name: Str = "North", scene: fn(Lease, Person, Person)) {
 // at 20 percent, so she's owed $68 once it's added.
 pub fn with_sale(scene: fn(Lease, Person, Person)) {
   with_pond(name: "East", (lease, ann, bo) => {
-    run = Trip { pond_id: lease.pond_id, day: march(10) }.log()
-    sale = graded_ticket([(run, 4)], [("large", 100, 3), ("peeler", 40, 1)], day: march(11))
-    expect farmer().post("/loads", sale).status() == 201
+    grades: List<(Str, Quantity, UnitPrice)> = [("large", 100, 3), ("peeler", 40, 1)]
+    expect sell_graded([land(lease.pond_id, 4)], grades, march(11)).status() == 201
     scene(Lease { ..lease, percent: 20 }, ann, bo)
   })
 }
@@ -177,4 +197,13 @@ pub fn pay(landowner_id: Int, day: Str, amount: Str, client: TestClient = farmer
     "/payments",
     "\{\"landowner_id\":{landowner_id},\"day\":\"{day}\",\"amount\":{amount}}",
   )
+}
+
+// Some fields of a landowner's own statement, which has to be the only one that they get. The names
+// and the answers are both separated by spaces.
+pub fn Person.statement(self, names: Str, as_of: Str = "2026-03-31") -> Text {
+  reply = @client.get("/reports/rent?as_of={as_of}")
+  expect reply.int_at("landowners.size") == 1
+  expect reply.int_at("landowners.0.landowner_id") == @id
+  names.split(' ').map(name => reply.json_at("landowners.0.{name}")).join(" ")
 }

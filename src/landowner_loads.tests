@@ -1,9 +1,11 @@
 // What a landowner is shown of the loads. Days are in March 2026, and every run is on the 10th.
 import keys
 import tasks
-import server/scenarios { TestClient }
-import ./amounts { Quantity, UnitPrice }
-import ./farm { Lease, Person, Trip, add_person, add_pond, farmer, ids, march, sell, with_pond }
+import server/scenarios
+import ./farm {
+  Lease, Person, add_person, add_pond, farmer, graded_ticket, ids, land, march, sell, sell_graded,
+  with_pond,
+}
 
 with scenarios
 with Keys, KeyChecks = farm.test_keys()
@@ -21,27 +23,17 @@ fn with_four_ponds(scene: fn(Person, Person)) {
   })
 }
 
-// Returns the run's id and all of its sacks, for a ticket.
-fn land(pond_id: Int, sacks: Int) -> (Int, Int) {
-  (Trip { pond_id, day: march(10), sacks }.log(), sacks)
-}
-
-fn ticket(runs: [(Int, Int)], grades: [(Str, Quantity, UnitPrice)]) -> Text {
-  farm.graded_ticket(runs, grades, "Boudreaux", march(11))
-}
-
-fn rent_line(client: TestClient, name: Str) -> Text {
-  client.get("/reports/rent?as_of={march(31)}").json_at("landowners.0.ponds.0.{name}")
-}
-
 test "a landowner reads the ticket for their sacks as it now is, and can't change it" {
   with_four_ponds((ann, _) => {
     (office, hand) = (add_person("olive", "office").client, add_person("hal", "hand").client)
     _ = Lease { pond_id: north, landowner_id: ann.id, percent: 20 }.add()
     run = land(north, 4)
-    _ = office.post("/loads", ticket([run], [("large", 100, 3), ("peeler", 40, 1)]))
+    _ = office.post(
+      "/loads",
+      graded_ticket([run], [("large", 100, 3), ("peeler", 40, 1)], march(11)),
+    )
 
-    heading = `"id":1,"day":"2026-03-11","buyer":"Boudreaux","pounds":140.00,"revenue":340.00`
+    heading = `"id":1,"day":"2026-03-11","buyer":"Boudreaux's","pounds":140.00,"revenue":340.00`
     expect ann.client.get("/loads").json_at("items") == "[\{{heading}}]"
     expect ann.client.get("/loads/1").body
       == "\{{heading},"
@@ -49,9 +41,9 @@ test "a landowner reads the ticket for their sacks as it now is, and can't chang
         + `{"grade":"peeler","pounds":40.00,"price":1.000}],`
         + `"runs":[{"run_id":1,"sacks":4,"pounds":140.00,"revenue":340.00}]}`
     expect ann.client.get("/loads/1").body == office.get("/loads/1").body
-    expect rent_line(ann.client, "revenue") == "340.00" and rent_line(ann.client, "rent") == "68.00"
+    expect ann.statement("ponds.0.revenue ponds.0.rent") == "340.00 68.00"
 
-    corrected = ticket([run], [("large", 100, 3.50), ("peeler", 40, 1)])
+    corrected = graded_ticket([run], [("large", 100, 3.50), ("peeler", 40, 1)], march(11))
     for client in [ann.client, hand] {
       expect client.post("/loads", corrected).status() == 403
       expect client.put("/loads/1", corrected).status() == 403
@@ -62,7 +54,7 @@ test "a landowner reads the ticket for their sacks as it now is, and can't chang
 
     expect office.put("/loads/1", corrected).status() == 200
     expect ann.client.get("/loads/1").json_at("revenue") == "390.00"
-    expect rent_line(ann.client, "rent") == "78.00"
+    expect ann.statement("ponds.0.rent") == "78.00"
 
     expect office.delete("/loads/1").status() == 204
     expect ids(ann.client.get("/loads")) == [] and ann.client.get("/loads/1").status() == 404
@@ -71,10 +63,10 @@ test "a landowner reads the ticket for their sacks as it now is, and can't chang
 
 test "a load from two of a landowner's ponds is listed once" {
   with_four_ponds((ann, _) => {
-    _ = farmer().post("/loads", ticket([land(north, 3), land(east, 4)], [("large", 250, 2)]))
+    _ = sell_graded([land(north, 3), land(east, 4)], [("large", 250, 2)], march(11))
     for query in ["", "?pond_id={north}", "?pond_id={east}"] {
       expect ann.client.get("/loads{query}").json_at("items")
-        == `[{"id":1,"day":"2026-03-11","buyer":"Boudreaux","pounds":250.00,"revenue":500.00}]`
+        == `[{"id":1,"day":"2026-03-11","buyer":"Boudreaux's","pounds":250.00,"revenue":500.00}]`
     }
 
     expect ann.client.get("/loads/1").json_at("runs")
@@ -132,7 +124,7 @@ test "a load follows its pond to a new landowner, whoever had the lease" {
     expect ids(ann.client.get("/loads")) == [] and ann.client.get("/loads/1").status() == 404
 
     _ = Lease { pond_id: north, landowner_id: ann.id, percent: 20, former_landowner: true }.add()
-    expect rent_line(ann.client, "rent") == "56.00"
+    expect ann.statement("ponds.0.rent") == "56.00"
     expect ids(ann.client.get("/loads")) == [] and ann.client.get("/loads/1").status() == 404
   })
 }
@@ -140,9 +132,9 @@ test "a load follows its pond to a new landowner, whoever had the lease" {
 test "a landowner sees a mixed load as if it had only their own sacks" {
   with_four_ponds((ann, bo) => {
     runs = [land(south, 5), land(north, 3), land(home, 4), land(east, 1)]
-    _ = farmer().post("/loads", ticket(runs, [("peeler", 150, 1), ("large", 300, 3)]))
+    _ = sell_graded(runs, [("peeler", 150, 1), ("large", 300, 3)], march(11))
 
-    heading = `"id":1,"day":"2026-03-11","buyer":"Boudreaux","pounds":138.46,"revenue":323.08`
+    heading = `"id":1,"day":"2026-03-11","buyer":"Boudreaux's","pounds":138.46,"revenue":323.08`
     for query in ["", "?pond_id={north}", "?pond_id={east}"] {
       expect ann.client.get("/loads{query}").json_at("items") == "[\{{heading}}]"
     }
@@ -175,9 +167,9 @@ test "a sale is listed even if the landowner's share of it rounds to nothing" {
 test "a load that's read as it's corrected is all of one ticket" {
   with_four_ponds((ann, _) => {
     (hers, his) = (land(north, 4), land(south, 4))
-    _ = farmer().post("/loads", ticket([hers, his], [("large", 200, 3), ("peeler", 80, 1)]))
+    _ = sell_graded([hers, his], [("large", 200, 3), ("peeler", 80, 1)], march(11))
     before = ann.client.get("/loads/1").body
-    corrected = ticket([(hers.0, 1), his], [("jumbo", 100, 4)])
+    corrected = graded_ticket([(hers.0, 1), his], [("jumbo", 100, 4)], march(11))
     replies = simulate(only: [], () => tasks.map_index(3, at => {
       if at == 0 { farmer().put("/loads/1", corrected) } else { ann.client.get("/loads/1") }
     }))

@@ -150,18 +150,14 @@ fn is_not_the_landowner(reply: Reply) -> Bool {
   reply.status() == 409 and reply.text_at("code") == "not_the_landowner"
 }
 
-fn rent_of(person: farm.Person) -> Text {
-  person.client.get("/reports/rent?as_of=2026-03-31").json_at("landowners.0.rent")
-}
-
 test "a lease with the wrong landowner is refused, so they see nothing and can't be paid" {
   with_sale((march, ann, bo) => {
     expect is_not_the_landowner(farm.Lease { ..march, landowner_id: bo.id }.post())
-    expect bo.client.get("/reports/rent?as_of=2026-03-31").int_at("landowners.0.ponds.size") == 0
+    expect bo.statement("ponds.size") == "0"
     expect farm.pay(bo.id, "2026-03-31", "68").text_at("code") == "more_than_owed"
 
     added = march.post()
-    expect added.status() == 201 and rent_of(ann) == "68.00"
+    expect added.status() == 201 and ann.statement("rent") == "68.00"
     for changes in [`{"landowner_id":3}`, "\{\"pond_id\":{add_pond("Home")}}"] {
       expect is_not_the_landowner(correct(added.int_at("id"), changes))
       expect farmer().get("/leases").json_at("items.0") == added.body.trim()
@@ -175,7 +171,7 @@ test "a former landowner's lease can be corrected, and one that has ended can be
     expect farm.give_pond(march.pond_id, bo.id).status() == 200
     expect correct(id, `{"percent":25}`).status() == 200
     expect correct(id, `{"pond_id":1,"landowner_id":2,"percent":25}`).status() == 200
-    expect rent_of(ann) == "85.00"
+    expect ann.statement("rent") == "85.00"
 
     february = farm.Lease { ..march, first_day: "2026-02-01", last_day: "2026-02-28" }
     expect is_not_the_landowner(february.post())

@@ -3,33 +3,20 @@ import keys
 import tasks
 import server/scenarios { Reply, TestClient }
 import ./farm {
-  Lease, Person, Trip, add_person, add_pond, farmer, good_run, march, pay, sell, with_pond,
+  Lease, add_person, add_pond, farmer, in_march, land, march, pay, run_and_sell, sell, with_pond,
 }
 
 with scenarios
 with Keys, KeyChecks = farm.test_keys()
 
-fn report(client: TestClient, as_of: Str = "2026-03-31") -> Reply {
-  client.get("/reports/rent?as_of={as_of}")
-}
-
-// Some fields of a landowner's own statement, which has to be the only one that they get.
-fn fields(person: Person, names: Str, as_of: Str = "2026-03-31") -> Text {
-  reply = report(person.client, as_of)
-  expect reply.int_at("landowners.size") == 1
-  expect reply.int_at("landowners.0.landowner_id") == person.id
-  names.split(' ').map(name => reply.json_at("landowners.0.{name}")).join(" ")
-}
+fn report(client: TestClient) -> Reply { client.get("/reports/rent?as_of=2026-03-31") }
 
 test "each landowner is owed rent on their own part of a mixed load" {
   with_pond((lease, ann, bo) => {
     (south, home) = (add_pond("South", bo.id), add_pond("Home"))
     _ = Lease { ..lease, percent: 20 }.add()
     _ = Lease { pond_id: south, landowner_id: bo.id, per_pound: 0.10 }.add()
-    parts = [(1, 3), (south, 2), (home, 2)].map(
-      ((pond_id, sacks)) => (Trip { pond_id, day: march(10), sacks }.log(), sacks)
-    )
-    _ = sell(parts, 250)
+    _ = sell([land(1, 3), land(south, 2), land(home, 2)], 250)
 
     expect report(add_person("oz", "office").client).body.trim()
       == `{"season":2026,"as_of":"2026-03-31","landowners":[`
@@ -43,7 +30,7 @@ test "each landowner is owed rent on their own part of a mixed load" {
     expect season.json_at("total.this_season.totals.rent") == "50.00"
     expect season.json_at("total.this_season.totals.margin") == "150.00"
 
-    expect fields(ann, "rent") == "42.86"
+    expect ann.statement("rent") == "42.86"
     expect ann.client.get("/leases").int_at("items.size") == 1
     expect report(add_person("hal", "hand").client).status() == 403
   })
@@ -52,7 +39,7 @@ test "each landowner is owed rent on their own part of a mixed load" {
 test "a landowner who has lost a pond keeps the runs of their own lease's days" {
   with_pond((lease, ann, bo) => {
     hers = Lease { ..lease, last_day: "2999-12-31", percent: 20 }.add()
-    for day in [5, 20] { _ = good_run(1, march(day)) }
+    run_and_sell(1, in_march([5, 20]))
     expect farmer().patch("/leases/{hers}", `{"last_day":"2026-03-15"}`).status() == 200
     expect farm.give_pond(1, bo.id).status() == 200
     _ = Lease {
@@ -63,9 +50,10 @@ test "a landowner who has lost a pond keeps the runs of their own lease's days" 
       percent: 10,
     }.add()
 
-    expect fields(ann, "ponds.size ponds.0.pounds ponds.0.revenue rent") == "1 140.00 140.00 28.00"
+    expect ann.statement("ponds.size ponds.0.pounds ponds.0.revenue rent")
+      == "1 140.00 140.00 28.00"
     expect ann.client.get("/reports/runs").int_at("items.size") == 0
-    expect fields(bo, "rent") == "14.00"
+    expect bo.statement("rent") == "14.00"
     runs = bo.client.get("/reports/runs")
     expect [0, 1].map(at => runs.json_at("items.{at}.rent")) == ["14.00", "28.00"]
 
@@ -78,37 +66,37 @@ test "a landowner who has lost a pond keeps the runs of their own lease's days" 
 test "a statement follows payments and corrections, and its balance can go below 0" {
   with_pond((lease, ann, bo) => {
     _ = Lease { ..lease, percent: 25 }.add()
-    for day in [1, 3, 5, 7] { _ = good_run(1, march(day)) }
+    run_and_sell(1, in_march([1, 3, 5, 7]))
     expect pay(ann.id, march(10), "100").status() == 201
     replies = tasks.map_index(2, _ => pay(ann.id, march(12), "40"))
     expect replies.map(reply => reply.status()).sorted() == [201, 409]
-    expect fields(ann, "rent paid balance") == "140.00 140.00 0.00"
-    expect fields(ann, "rent paid balance", march(7)) == "140.00 0.00 140.00"
-    expect fields(ann, "rent paid balance", march(6)) == "105.00 0.00 105.00"
-    expect fields(ann, "paid", march(10)) == "100.00"
-    expect fields(bo, "ponds balance") == "[] 0.00"
+    expect ann.statement("rent paid balance") == "140.00 140.00 0.00"
+    expect ann.statement("rent paid balance", march(7)) == "140.00 0.00 140.00"
+    expect ann.statement("rent paid balance", march(6)) == "105.00 0.00 105.00"
+    expect ann.statement("paid", march(10)) == "100.00"
+    expect bo.statement("ponds balance") == "[] 0.00"
 
     expect farmer().delete("/loads/4").status() == 204
-    expect fields(ann, "ponds.0.unsold_sacks ponds.0.rent balance") == "4 105.00 -35.00"
+    expect ann.statement("ponds.0.unsold_sacks ponds.0.rent balance") == "4 105.00 -35.00"
     expect pay(ann.id, march(12), "0.01").status() == 409
     latest = farmer().get("/payments").int_at("items.0.id")
     expect farmer().delete("/payments/{latest}").status() == 204
-    expect fields(ann, "balance") == "5.00"
+    expect ann.statement("balance") == "5.00"
   })
 }
 
 test "rent less payments from earlier seasons is brought forward" {
   with_pond((lease, ann, _) => {
     _ = Lease { ..lease, first_day: "2025-03-01", percent: 25 }.add()
-    for day in ["2025-03-10", "2026-03-10"] { _ = good_run(1, day) }
+    run_and_sell(1, ["2025-03-10", "2026-03-10"])
     expect pay(ann.id, "2025-08-31", "20").status() == 201
     expect pay(ann.id, "2025-09-01", "10").status() == 201
 
     names = "brought_forward ponds.size rent paid balance"
-    expect fields(ann, names) == "15.00 1 35.00 10.00 40.00"
-    expect fields(ann, names, "2025-08-31") == "0.00 1 35.00 20.00 15.00"
-    expect fields(ann, names, "2999-12-31") == "40.00 0 0.00 0.00 40.00"
-    expect fields(ann, names, "2000-01-01") == "0.00 0 0.00 0.00 0.00"
+    expect ann.statement(names) == "15.00 1 35.00 10.00 40.00"
+    expect ann.statement(names, "2025-08-31") == "0.00 1 35.00 20.00 15.00"
+    expect ann.statement(names, "2999-12-31") == "40.00 0 0.00 0.00 40.00"
+    expect ann.statement(names, "2000-01-01") == "0.00 0 0.00 0.00 0.00"
     expect ann.client.get("/reports/rent").text_at("as_of") == "2027-03-01"
   })
 }
@@ -119,8 +107,9 @@ test "a pond has one line for all its leases, even if its runs owe nothing" {
     _ = Lease { ..lease, pond_id: add_pond("Idle", ann.id), percent: 50 }.add()
     _ = Lease { ..lease, last_day: march(15), percent: 10 }.add()
     _ = Lease { ..lease, first_day: march(16), percent: 20 }.add()
-    for (pond, day) in [(2, 1), (1, 15), (1, 16)] { _ = good_run(pond, march(day)) }
-    expect fields(ann, "ponds.size ponds.0.rent ponds.1.name ponds.1.rent")
+    run_and_sell(2, [march(1)])
+    run_and_sell(1, in_march([15, 16]))
+    expect ann.statement("ponds.size ponds.0.rent ponds.1.name ponds.1.rent")
       == `2 42.00 "South" 0.00`
   })
 }
@@ -128,7 +117,8 @@ test "a pond has one line for all its leases, even if its runs owe nothing" {
 // Statements are read one after another, so that rent could otherwise be on both, or on neither.
 test "rent is on just one statement, even as its lease passes to another landowner" {
   with_pond((lease, _, _) => {
-    _ = (Lease { ..lease, percent: 25 }.add(), good_run(1, march(1)))
+    _ = Lease { ..lease, percent: 25 }.add()
+    run_and_sell(1, [march(1)])
     to_bo = `{"landowner_id":3,"former_landowner":true}`
     replies = simulate(only: [], () => tasks.map_index(2, i => {
       if i == 0 { farmer().patch("/leases/1", to_bo) } else { report(farmer()) }

@@ -1,7 +1,7 @@
 import keys
 import tasks
 import server/scenarios
-import ./farm { Lease, Person, add_person, farmer, good_run, march, pay, with_pond }
+import ./farm { Lease, Person, add_person, farmer, in_march, march, pay, run_and_sell, with_pond }
 
 with scenarios
 with Keys, KeyChecks = farm.test_keys()
@@ -10,7 +10,7 @@ with Keys, KeyChecks = farm.test_keys()
 fn with_rent_due(scene: fn(Person, Person)) {
   with_pond((lease, ann, bo) => {
     _ = Lease { ..lease, percent: 25 }.add()
-    for day in [1, 3, 5, 7] { _ = good_run(1, march(day)) }
+    run_and_sell(1, in_march([1, 3, 5, 7]))
     scene(ann, bo)
   })
 }
@@ -87,7 +87,7 @@ test "a correction is never refused because rent was paid, and later rent makes 
     expect pay(ann.id, march(12), "0.01").status() == 409
 
     // Three runs at $56 are $28 more than she has had.
-    _ = good_run(1, march(20))
+    run_and_sell(1, [march(20)])
     expect pay(ann.id, march(21), "28.01").status() == 409
     expect pay(ann.id, march(21), "28").status() == 201
     expect farmer().delete("/leases/1").status() == 204

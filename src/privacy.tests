@@ -5,7 +5,9 @@ import keys
 import server/scenarios { Reply }
 import server/two_worlds
 import ./amounts { Quantity, UnitPrice }
-import ./farm { Lease, Trip, add_person, add_pond, farmer, pay, sell, set_price, with_farm }
+import ./farm {
+  Lease, Trip, add_person, add_pond, farmer, pay, sell, sell_graded, set_price, with_farm,
+}
 
 with scenarios
 with Keys, KeyChecks = farm.test_keys()
@@ -16,10 +18,6 @@ const days: List<Text> = ["2026-02-10", "2027-02-10", "2027-02-12", "2027-02-14"
 // Logs a run like `trip` on each of those days, and sells them all in one load.
 fn work(trip: Trip, pounds: Quantity, price: UnitPrice = 2) -> Reply {
   sell(days.map(day => (Trip { ..trip, day }.log(), trip.sacks)), pounds, price)
-}
-
-fn sell_graded(runs: [(Int, Int)], large: Quantity, peeler: Quantity) -> Reply {
-  farmer().post("/loads", farm.graded_ticket(runs, [("large", large, 3), ("peeler", peeler, 1)]))
 }
 
 // Each write that's tried plays the scene twice more. These are refused by role before they read
@@ -153,8 +151,8 @@ test "a landowner can't tell from a load's grades how much else was in it, or fr
     _ = worlds.secretly_either(
       owner: farmer(),
       outsiders: [ann.client],
-      () => sell_graded([(hers, 4), (his, 4), (home, 1)], large: 180, peeler: 90),
-      () => sell_graded([(hers, 4), (home, 2)], large: 120, peeler: 60),
+      () => sell_graded([(hers, 4), (his, 4), (home, 1)], [("large", 180, 3), ("peeler", 90, 1)]),
+      () => sell_graded([(hers, 4), (home, 2)], [("large", 120, 3), ("peeler", 60, 1)]),
     )
     expect ann.client.get("/loads/1").json_at("grades.0.pounds") == "80.00"
     worlds.also_get(lists() + ["/loads?pond_id=3"])

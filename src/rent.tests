@@ -1,7 +1,9 @@
 // Days are in March 2026, and every run costs $100 before rent.
 import keys
 import server/scenarios
-import ./farm { Lease, Trip, add_pond, farmer, good_run, march, sell, with_pond }
+import ./farm {
+  Lease, Trip, add_pond, farmer, in_march, land, march, run_and_sell, sell, with_pond,
+}
 
 with scenarios
 with Keys, KeyChecks = farm.test_keys()
@@ -30,7 +32,7 @@ fn of_each_run(name: Str) -> List<Text> {
 
 test "rent comes out of margins, and verdicts and intervals follow it" {
   with_pond((lease, _, _) => {
-    for day in [1, 3, 5, 7] { _ = good_run(1, march(day)) }
+    run_and_sell(1, in_march([1, 3, 5, 7]))
     expect of_each_run("rent") == ["0.00"; 4] and of_each_run("margin") == ["40.00"; 4]
 
     id = Lease { ..lease, percent: 25 }.add()
@@ -78,8 +80,7 @@ test "rent is rounded on all of a run's loads together, and dead sacks bear none
 test "pounds bear rent if their load fetched anything, though their own share didn't" {
   with_pond((lease, _, _) => {
     _ = Lease { ..lease, per_pound: 0.10 }.add()
-    runs = [10, 11].map(day => (Trip { pond_id: 1, day: march(day), sacks: 1 }.log(), 1))
-    _ = sell(runs[..], 10, price: 0.001)
+    _ = sell([land(1, 1, march(10)), land(1, 1, march(11))], 10, price: 0.001)
     expect of_each_run("revenue") == ["0.01", "0.00"]
     expect of_each_run("rent") == ["0.50", "0.50"]
   })
@@ -88,17 +89,17 @@ test "pounds bear rent if their load fetched anything, though their own share di
 test "a run goes by the lease that covers its pond on its own day" {
   with_pond((lease, _, _) => {
     _ = Lease { ..lease, first_day: march(5), last_day: march(10), percent: 20 }.add()
-    runs = [4, 5, 10, 11].map(day => good_run(1, march(day)))
+    run_and_sell(1, in_march([4, 5, 10, 11]))
     expect of_each_run("rent") == ["0.00", "28.00", "28.00", "0.00"]
 
     _ = Lease { ..lease, first_day: march(11), last_day: march(20), percent: 10 }.add()
-    expect farmer().patch("/runs/{runs[0]}", `{"day":"2026-03-06"}`).status() == 200
+    expect farmer().patch("/runs/1", `{"day":"2026-03-06"}`).status() == 200
     expect add_pond("Home") == 2
-    expect farmer().patch("/runs/{runs[1]}", `{"pond_id":2}`).status() == 200
+    expect farmer().patch("/runs/2", `{"pond_id":2}`).status() == 200
     expect of_each_run("rent") == ["0.00", "28.00", "28.00", "14.00"]
 
     // They caught the same for each trap, and the farm's own pond keeps more of it.
-    for day in [6, 10] { _ = good_run(2, march(day)) }
+    run_and_sell(2, in_march([6, 10]))
     expect farmer().get("/reports/ponds?as_of=2026-03-31").int_at("ponds.0.pond_id") == 2
   })
 }

@@ -1,8 +1,7 @@
 import keys
 import tasks
 import server/scenarios { set_peer }
-import ./farm { Trip, add_person, add_pond, farmer, sell, ticket, with_farm }
-import ./amounts
+import ./farm { Trip, add_person, add_pond, farmer, run_and_sell, sell, ticket, with_farm }
 
 with scenarios
 with Keys, KeyChecks = farm.test_keys()
@@ -90,24 +89,19 @@ test "runs are grouped by pond, bait, water temperature and days in the water" {
   })
 }
 
-// Logs a run that costs $100, and sells its catch at $2 a pound on the same day.
-fn run_and_sell(pond_id: Int, day: Str, pounds: amounts.Quantity) {
-  expect sell([(Trip { pond_id, day }.log(), 4)], pounds, day: day).status() == 201
-}
+fn in_february(days: [Int]) -> List<Text> { days.map(day => "2027-02-{day.zero_pad(2)}") }
 
 test "the farmer sees which ponds are worth running, and how often" {
   with_farm(() => {
     ann = add_person("ann", "landowner")
     (poor, idle, fair, good) =
       (add_pond("Poor"), add_pond("Idle"), add_pond("Fair", ann.id), add_pond("Good"))
-    run_and_sell(poor, "2026-12-20", 900)  // too long ago to help it
-    for day in [10, 12, 14, 16] {
-      run_and_sell(poor, "2027-02-{day}", 45)
-      run_and_sell(good, "2027-02-{day}", 150)
-    }
-
-    for day in [20, 24, 28] { run_and_sell(good, "2027-02-{day}", 200) }
-    for day in [10, 11, 13] { run_and_sell(fair, "2027-02-{day}", 60) }
+    run_and_sell(poor, ["2026-12-20"], 900, price: 2)  // too long ago to help it
+    every_other_day = in_february([10, 12, 14, 16])
+    run_and_sell(poor, every_other_day, 45, price: 2)
+    run_and_sell(good, every_other_day, 150, price: 2)
+    run_and_sell(good, in_february([20, 24, 28]), 200, price: 2)
+    run_and_sell(fair, in_february([10, 11, 13]), 60, price: 2)
 
     report = farmer().get("/reports/ponds")
     expect [0, 1, 2, 3].map(i => report.int_at("ponds.{i}.pond_id")) == [good, fair, idle, poor]
@@ -133,7 +127,7 @@ test "the farmer sees which ponds are worth running, and how often" {
 test "early in a season, the last one's runs are recent but aren't in its totals" {
   with_farm(() => {
     pond = add_pond("Late")
-    for day in ["2026-08-03", "2026-08-04", "2026-09-02"] { run_and_sell(pond, day, 60) }
+    run_and_sell(pond, ["2026-08-03", "2026-08-04", "2026-09-02"], 60, price: 2)
     report = farmer().get("/reports/ponds?as_of=2026-09-02")
     expect report.int_at("ponds.0.recent.totals.runs") == 2
     expect report.int_at("ponds.0.season.totals.runs") == 1
@@ -144,11 +138,11 @@ test "season totals are set against last year's, and a landowner's total is only
   with_farm(() => {
     ann = add_person("ann", "landowner")
     (hers, home) = (add_pond("North", ann.id), add_pond("Home"))
-    run_and_sell(hers, "2025-08-31", 999)  // two seasons ago
-    run_and_sell(hers, "2026-02-15", 100)
-    run_and_sell(hers, "2026-05-01", 300)
-    run_and_sell(hers, "2027-02-15", 160)
-    run_and_sell(home, "2027-02-15", 70)
+    run_and_sell(hers, ["2025-08-31"], 999, price: 2)  // two seasons ago
+    run_and_sell(hers, ["2026-02-15"], 100, price: 2)
+    run_and_sell(hers, ["2026-05-01"], 300, price: 2)
+    run_and_sell(hers, ["2027-02-15"], 160, price: 2)
+    run_and_sell(home, ["2027-02-15"], 70, price: 2)
 
     report = farmer().get("/reports/season")
     expect report.json_at("total.this_season.totals.pounds") == "230.00"
