@@ -174,7 +174,10 @@ test "when hands log two boats' runs at once, each boat's is counted once" {
 }
 
 test "a run that was stored before there were boats is boat 1's" {
+  // The scene's database stops short of the step that adds boats, which the server then runs.
   steps = database.Migrations.steps
+  adds_boat = steps.find_where(step => step.statement().with_placeholders().contains("column boat"))
+    else panic("a step adds that column")
   inserts: List<sql.Sql> = [
     "insert into pond (name) values ('North')",
     "insert into price select unnest(array['shad', 'fuel', 'labor']), '2026-01-01', 1",
@@ -184,7 +187,7 @@ test "a run that was stored before there were boats is boat 1's" {
       values (1, '2026-03-01', 400, 4, 'shad', 100, 6, 2, 1)
       """,
   ]
-  test_db.run(server.main, steps[..15], inserts: inserts, () => {
+  test_db.run(server.main, steps[..adds_boat], inserts: inserts, () => {
     expect farmer().get("/runs").int_at("items.0.boat") == 1
     expect farmer().get("/reports/runs").int_at("items.0.boat") == 1
     expect Trip { pond_id: 1, day: "2026-03-01" }.post().status() == 409
