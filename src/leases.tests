@@ -185,6 +185,28 @@ test "a former landowner's lease can be corrected, and one that has ended can be
   })
 }
 
+test "a lease is refused for its fields, then for whose it is, and then for the days that it shares" {
+  with_sale((march, _, bo) => {
+    _ = march.add()
+    his = farm.Lease {
+      ..march,
+      landowner_id: bo.id,
+      first_day: "2026-03-10",
+      last_day: "2026-03-20",
+    }
+
+    backward = farm.Lease { ..his, first_day: his.last_day, last_day: his.first_day }.post()
+    expect backward.status() == 400 and backward.text_at("field") == "last_day"
+    expect is_not_the_landowner(his.post())
+    shared = farm.Lease { ..his, former_landowner: true }.post()
+    expect shared.status() == 409 and not shared.contains("not_the_landowner")
+
+    february = `{"pond_id":1,"landowner_id":2,"first_day":"2026-02-01","last_day":"2026-02-28",`
+    expect farmer().post("/leases", february + `"former_landowner":null}`).status() == 400
+    expect farmer().post("/leases", february + `"former_landowner":false}`).status() == 201
+  })
+}
+
 type Way = adding | changing_pond | changing_landowner | changing_both
 
 // It's 23:00 on March 1 in Louisiana, and March 2 in UTC.

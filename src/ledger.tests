@@ -4,6 +4,7 @@ import tasks
 import server/scenarios { Reply, TestClient }
 import ./farm {
   Lease, add_person, add_pond, farmer, in_march, land, march, pay, run_and_sell, sell, with_pond,
+  with_sale,
 }
 
 with scenarios
@@ -60,6 +61,16 @@ test "a landowner who has lost a pond keeps the runs of their own lease's days" 
     // And she can still be paid for them.
     expect pay(ann.id, march(31), "28.01").status() == 409
     expect pay(ann.id, march(31), "28").status() == 201
+  })
+}
+
+test "a statement shows a pond that was lost under its present name" {
+  with_sale((lease, ann, bo) => {
+    _ = lease.add()
+    expect farm.give_pond(1, bo.id).status() == 200
+    expect farmer().patch("/ponds/1", `{"name":"Far East"}`).status() == 200
+    expect ann.client.get("/ponds").int_at("items.size") == 0
+    expect ann.statement("ponds.size ponds.0.name ponds.0.rent") == `1 "Far East" 68.00`
   })
 }
 

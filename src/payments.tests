@@ -1,7 +1,9 @@
 import keys
 import tasks
-import server/scenarios
-import ./farm { Lease, Person, add_person, farmer, in_march, march, pay, run_and_sell, with_pond }
+import server/scenarios { TestClient }
+import ./farm {
+  Lease, Person, add_person, farmer, in_march, march, pay, run_and_sell, with_pond, with_sale,
+}
 
 with scenarios
 with Keys, KeyChecks = farm.test_keys()
@@ -94,11 +96,38 @@ test "a correction is never refused because rent was paid, and later rent makes 
   })
 }
 
+fn with_key(key: Str) -> TestClient { farmer().with_header("idempotency-key", key) }
+
 test "a retry doesn't pay twice, even if a reply is lost" {
   with_rent_due((ann, _) => {
-    office = farmer().with_header("idempotency-key", "check 207")
+    office = with_key("check 207")
     _ = simulate(only: [:lost_reply], () => pay(ann.id, march(10), "10", office))
     expect pay(ann.id, march(10), "10", office).status() == 201
     expect farmer().get("/payments").int_at("items.size") == 1
+  })
+}
+
+test "a key's repeat gets its first reply, and a key whose payment was refused can be used again" {
+  with_sale((lease, ann, _) => {
+    id = lease.add()
+    (a, b) = (with_key("a"), with_key("b"))
+    first = pay(ann.id, march(31), "68", a)
+    again = pay(ann.id, march(31), "68", a)
+    expect first.status() == 201 and again.status() == 201 and again.body == first.body
+
+    // A used key is refused after a body that can't be read, but before a day that hasn't come.
+    for other in [pay(ann.id, march(31), "60", a), pay(ann.id, "2027-03-02", "68", a)] {
+      expect other.status() == 409 and other.text_at("code") == "key_reused"
+    }
+
+    expect pay(ann.id, march(31), "0", a).status() == 400
+    expect farmer().get("/payments").int_at("items.size") == 1
+    expect ann.statement("balance") == "0.00"
+
+    refused = pay(ann.id, march(31), "17", b)
+    expect refused.status() == 409 and refused.text_at("code") == "more_than_owed"
+    expect farmer().patch("/leases/{id}", `{"percent":25}`).status() == 200
+    expect pay(ann.id, march(31), "17", b).status() == 201
+    expect ann.statement("rent paid balance") == "85.00 85.00 0.00"
   })
 }

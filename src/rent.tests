@@ -2,7 +2,7 @@
 import keys
 import server/scenarios
 import ./farm {
-  Lease, Trip, add_pond, farmer, in_march, land, march, run_and_sell, sell, with_pond,
+  Lease, Trip, add_pond, farmer, in_march, land, march, run_and_sell, sell, with_pond, with_sale,
 }
 
 with scenarios
@@ -83,6 +83,16 @@ test "pounds bear rent if their load fetched anything, though their own share di
     _ = sell([land(1, 1, march(10)), land(1, 1, march(11))], 10, price: 0.001)
     expect of_each_run("revenue") == ["0.01", "0.00"]
     expect of_each_run("rent") == ["0.50", "0.50"]
+  })
+}
+
+test "a grade at $0 bears rent by the pound if the rest of its load was paid for" {
+  with_sale((lease, _, _) => {
+    id = lease.add()
+    corrected = farm.graded_ticket([(1, 4)], [("large", 100, 3), ("peeler", 40, 0)], march(11))
+    expect farmer().put("/loads/1", corrected).status() == 200
+    expect farmer().patch("/leases/{id}", `{"per_pound":0.10}`).status() == 200
+    expect ["revenue", "rent", "margin"].flat_map(of_each_run) == ["300.00", "74.00", "126.00"]
   })
 }
 
