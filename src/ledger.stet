@@ -62,7 +62,7 @@ pub fn statement(edit tx: Tx, reader: Reader, landowner: Landowner, as_of: Date)
     result.balance == result.brought_forward + result.rent - result.paid
   }
 
-  // No cent of rent or of a check is lost or counted twice, wherever the seasons divide them.
+  // No cent of rent or of a payment is lost or counted twice, wherever the seasons divide them.
   claim if succeeds {
     any read_payments returned payments {
       result.balance.units
@@ -121,7 +121,7 @@ fn line_of(pond: Pond, runs: [Run]) -> Line {
 
 // All of a landowner's rent less all of their payments, whatever their days, as it was at one
 // moment. Only `owed` makes one.
-pub type Owed { pub readonly landowner_id: Int, pub readonly amount: Usd, counted: List<Payment> }
+pub type Owed { pub readonly landowner_id: Int, pub readonly amount: Usd, counted: List<Paid> }
 pub Owed is Equal
 
 pub fn owed(edit tx: Tx, reader: Reader, landowner_id: Int) -> Owed {
@@ -166,11 +166,13 @@ pub fn is_paid_since(edit tx: Tx, reader: Reader, found: Owed) -> Bool {
 
 fn total_rent(runs: [Run]) -> Usd { Usd.units(runs.sum(run => run.rent.units)) }
 
-fn total_paid(payments: [Payment]) -> Usd { Usd.units(payments.sum(paid => paid.amount.units)) }
+fn total_paid(payments: [Paid]) -> Usd { Usd.units(payments.sum(paid => paid.amount.units)) }
 
 data Pond is Row { id: Int, name: Text }
 data Run { day: Date, unsold_sacks: Int, pounds: Pounds, revenue: Usd, rent: Usd }
-data Payment is Row { id: Int, day: Date, amount: Usd }
+
+// A payment, with just what the account needs of it.
+data Paid is Row { id: Int, day: Date, amount: Usd }
 
 fn read_ponds(edit tx: Tx, reader: Reader, landowner_id: Int) -> List<Pond> {
   tx.all<Pond>("""
@@ -205,8 +207,8 @@ fn with_rent(run: LeasedRun) -> Run {
   }
 }
 
-fn read_payments(edit tx: Tx, reader: Reader, landowner_id: Int) -> List<Payment> {
-  tx.all<Payment>("""
+fn read_payments(edit tx: Tx, reader: Reader, landowner_id: Int) -> List<Paid> {
+  tx.all<Paid>("""
     select id, day, amount from {access.visible_payments(reader)}
     where landowner_id = {landowner_id}
     """)
@@ -215,7 +217,7 @@ fn read_payments(edit tx: Tx, reader: Reader, landowner_id: Int) -> List<Payment
 // ## What's proved
 
 spec fn rent_of(runs: [Run]) -> Int { runs.sum(run => run.rent.units) }
-spec fn paid_of(payments: [Payment]) -> Int { payments.sum(paid => paid.amount.units) }
+spec fn paid_of(payments: [Paid]) -> Int { payments.sum(paid => paid.amount.units) }
 
 spec fn is_so_far(day: Date, as_of: Date) -> Bool {
   calendar.is_in_season(day, calendar.season_of(as_of)) and day <= as_of
@@ -265,7 +267,7 @@ proof fn rents_add(these: [Run], those: [Run], as_of: Date) {
 }
 
 // Each day through `as_of` is either in an earlier season or in this one.
-proof fn seasons_divide(runs: [Run], payments: [Payment], start: Date, as_of: Date) {
+proof fn seasons_divide(runs: [Run], payments: [Paid], start: Date, as_of: Date) {
   spec season = calendar.season_of(as_of)
 
   require every day: Date { (day >= start) == (calendar.season_of(day) >= season) }

@@ -22,7 +22,7 @@ import ./leases
 import ./ledger
 import ./payments
 import ./reports
-import ./turns { CheckLine }
+import ./turns { PaymentLine }
 
 // Only so many reports at once may read runs in bulk, since each holds a connection for seconds.
 claim before db.Tx.all<Facts>(_, _) inside slots.run_when_free { true }
@@ -68,7 +68,7 @@ pub fn main() {
   opened.migrate<database.Migrations>()
 
   // All cores share the one line.
-  with CheckLine = semaphore.Semaphore.new(1) {
+  with PaymentLine = semaphore.Semaphore.new(1) {
     cores.each(config.core_count(port), _ => {
       with Db = opened {
         http.serve(

@@ -1,4 +1,5 @@
-// A payment is a check that was written to a landowner, for rent.
+// A payment is a check that was written to a landowner, for rent. The code only calls it a payment,
+// since a `check` there is something that refuses a bad request.
 import error
 import format
 import json { Json }
@@ -29,8 +30,8 @@ pub fn add_routes(edit router: http.Router<Text>) {
 
 type Amount = Usd where it > 0
 
-data Check is Json, Row { landowner_id: Int, day: Day, amount: Amount }
-data Payment is Json, Row { id: Id<Payments>, details: format.Flat<Check> }
+data Details is Json, Row { landowner_id: Int, day: Day, amount: Amount }
+data Payment is Json, Row { id: Id<Payments>, details: format.Flat<Details> }
 
 fn list_payments(reader: Reader, paging: owned.Wanted<100>) -> Page<Payment> {
   turns.read(
@@ -39,7 +40,7 @@ fn list_payments(reader: Reader, paging: owned.Wanted<100>) -> Page<Payment> {
   )
 }
 
-data Inputs { new: Check }
+data Inputs { new: Details }
 
 const post_payments = http.plan<http.Writes, Text, SignedIn<Text>>(
   "POST /payments",
@@ -56,7 +57,7 @@ fn add_payment_in_turn(call: http.Call<SignedIn<Text>>) -> http.Response {
   // Only the office gets a place in line.
   office = NoDatabase.by_itself(nothing => Office.admit(call.verified(), (), edit nothing))
   key = repeats.key_sent(call)
-  turns.write_check(() => {
+  turns.in_payment_line(() => {
     var found: Owed? = none
     loop {
       return verbs.change_once<http.Router<Text>, Office, Inputs, Created<Payment>>(
@@ -72,10 +73,10 @@ fn add_payment_in_turn(call: http.Call<SignedIn<Text>>) -> http.Response {
   })
 }
 
-// Transactions are serializable, so of two checks that are saved at once by two copies of the
+// Transactions are serializable, so of two payments that are saved at once by two copies of the
 // server, one is run again and finds that it hasn't counted the other.
-fn add_payment(office: Office, edit tx: Tx, new: Check, found: Owed?) -> Created<Payment> {
-  // A check is saved once, and only if its landowner was found to be owed as much, and this
+fn add_payment(office: Office, edit tx: Tx, new: Details, found: Owed?) -> Created<Payment> {
+  // A payment is saved once, and only if its landowner was found to be owed as much, and this
   // transaction found that they haven't been paid since.
   claim before save(_, _, saved) {
     found is some(owed)
@@ -101,7 +102,7 @@ fn add_payment(office: Office, edit tx: Tx, new: Check, found: Owed?) -> Created
   Created(save(edit tx, office, new))
 }
 
-fn save(edit tx: Tx, office: Office, new: Check) -> Payment {
+fn save(edit tx: Tx, office: Office, new: Details) -> Payment {
   row.required(tx.execute_one<Payment>("""
     insert into {access.payments_to_enter(office)} (landowner_id, day, amount)
     values ({new.landowner_id}, {new.day}, {new.amount}) returning *

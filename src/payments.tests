@@ -17,7 +17,7 @@ fn with_rent_due(scene: fn(Person, Person)) {
   })
 }
 
-test "the office records and removes checks, and a landowner sees their own" {
+test "the office records and removes payments, and a landowner sees their own" {
   with_rent_due((ann, bo) => {
     (office, hand) = (add_person("oz", "office").client, add_person("hal", "hand").client)
     first = pay(ann.id, march(10), "100", office)

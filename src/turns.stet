@@ -1,4 +1,4 @@
-// A read or a check holds a database connection, for seconds on a large farm. So each waits its
+// A read or a payment holds a database connection, for seconds on a large farm. So each waits its
 // turn, and some connections are always left for signing in and logging runs.
 import error
 import semaphore { Semaphore }
@@ -28,7 +28,7 @@ pub table Kind | at_once: Int | for_one_person: Int {
   quick        | 2            | 1
 }
 
-// With one for a check, this leaves 3 of the 16 connections.
+// With one for a payment, this leaves 3 of the 16 connections.
 expect Kind.all.sum(kind => kind.at_once) <= 12
 
 // Adds a route whose handler calls `read`.
@@ -52,13 +52,13 @@ pub inline fn snapshot<R>(kind: Kind, f: fn(edit Tx) -> R fails error.Error) -> 
   read(kind, () => db.snapshot(f))
 }
 
-// ## Checks
+// ## Payments
 
-// It has one permit, so checks go one at a time, in the order that they came, whoever sent them.
-pub locked port CheckLine = Semaphore
+// It has one permit, so payments go one at a time, in the order that they came, whoever sent them.
+pub locked port PaymentLine = Semaphore
 
-pub fn write_check<R>(f: fn() -> R fails error.Error) -> R {
-  semaphore.with_permit(CheckLine, longest_wait, f) catch tasks.CancelReason(_) {
+pub fn in_payment_line<R>(f: fn() -> R fails error.Error) -> R {
+  semaphore.with_permit(PaymentLine, longest_wait, f) catch tasks.CancelReason(_) {
     fail error.unavailable("Too many checks are waiting.", code: "busy")
   }
 }

@@ -1,6 +1,6 @@
 import runtime
 
-with CheckLine = Semaphore.new(1)
+with PaymentLine = Semaphore.new(1)
 
 // Each of these arrives a millisecond after the last, and takes 25 seconds once it has its turn.
 // Returns the second at which each was answered, or its refusal and when that came.
@@ -17,8 +17,8 @@ fn queue(people: [Int], in_turn: fn(Duration) fails error.Error) -> List<Text> {
   })
 }
 
-test "checks go one at a time in order, whoever sent them, and get 503 after waiting a minute" {
-  expect queue([1, 1, 1, 2, 3], time => write_check(() => _ = tasks.sleep(time)))
+test "payments go one at a time in order, whoever sent them, and get 503 after waiting a minute" {
+  expect queue([1, 1, 1, 2, 3], time => in_payment_line(() => _ = tasks.sleep(time)))
     == ["done at 25", "done at 50", "done at 75", "503 busy at 60", "503 busy at 60"]
 }
 
