@@ -35,6 +35,16 @@ claim before db.snapshot(_, _) inside slots.run_when_free, semaphore.with_permit
 // So does whatever works out what a landowner is owed.
 claim before ledger.owed(_, _, _) inside semaphore.with_permit { true }
 
+// No payment is saved unless its own request read what that landowner is owed, found that it's
+// enough, and then found no payment to them that it hadn't counted.
+claim before payments.save(_, _, saved) inside payments.add_payment {
+  any ledger.owed(_, _, id) returned owed {
+    id == saved.landowner_id
+      and saved.amount <= owed.amount
+      and any ledger.is_paid_since(_, _, asked) returned false { asked == owed }
+  }
+}
+
 fn add_routes(edit router: http.Router<Text>) {
   accounts.add_routes(edit router)
   ponds.add_routes(edit router)

@@ -6,6 +6,7 @@ import json { Json }
 import sql { Row }
 import server/db { Db, Page, Tx }
 import server/http { Created, SignedIn }
+import server/marks
 import server/owned
 import server/repeats
 import server/row
@@ -24,7 +25,7 @@ pub fn add_routes(edit router: http.Router<Text>) {
 
   // This isn't a `change` route, since one of those would begin its transaction before its turn.
   router.with(http.Options { time_limit: turns.time_limit }, slow => {
-    slow.writes(post_payments, add_payment_in_turn)
+    slow.writes(post_payments, add_payment)
   })
 }
 
@@ -40,6 +41,14 @@ fn list_payments(reader: Reader, paging: owned.Wanted<100>) -> Page<Payment> {
   )
 }
 
+fn remove_payment(office: Office, edit tx: Tx, id: Int) {
+  tx.must_change("delete from {access.payments_to_enter(office)} where id = {id}")
+}
+
+// ## Adding a payment
+
+type Call = http.Call<SignedIn<Text>>
+
 data Inputs { new: Details }
 
 const post_payments = http.plan<http.Writes, Text, SignedIn<Text>>(
@@ -48,39 +57,76 @@ const post_payments = http.plan<http.Writes, Text, SignedIn<Text>>(
   http.taken_by<Inputs>,
 )
 
-// What this landowner is owed hasn't been read yet, or they've been paid since.
-data MustRead { landowner_id: Int }
-
 // Reading what's owed can take seconds, and other writes would make so long a transaction start
-// again and again. So it's read from a snapshot, between tries of a short one.
-fn add_payment_in_turn(call: http.Call<SignedIn<Text>>) -> http.Response {
+// again and again. So it's read from a snapshot, and a short transaction then saves the payment.
+fn add_payment(call: Call) -> http.Response {
   // Only the office gets a place in line.
   office = NoDatabase.by_itself(nothing => Office.admit(call.verified(), (), edit nothing))
   key = repeats.key_sent(call)
   turns.in_payment_line(() => {
-    var found: Owed? = none
+    if reply_if_repeat(call, key, office) is some(reply) { return reply }
+
+    new = call.inputs<Inputs>().new
     loop {
-      return verbs.change_once<http.Router<Text>, Office, Inputs, Created<Payment>>(
-        call,
-        key,
-        :optional,
-        (_, tx) => add_payment(office, edit tx, call.inputs<Inputs>().new, found),
-      ) catch MustRead(wanted) {
-        found = db.snapshot(tx => ledger.owed(edit tx, office.reader(), wanted.landowner_id))
+      owed = db.snapshot(tx => ledger.owed(edit tx, office.reader(), new.landowner_id))
+      return change_once(call, key, tx => {
+        save_if_owed(edit tx, office, new, owed)
+      }) catch PaidSince(_) {
         continue
       }
     }
   })
 }
 
+// The request is good, and its key, if it has one, hasn't been used.
+data IsNew {}
+
+// Returns the first reply to a repeat, refuses a bad request, and returns none for a good new one.
+// This comes first so that neither of the others has to wait while what's owed is read.
+fn reply_if_repeat(call: Call, key: repeats.Key?, office: Office) -> http.Response? {
+  // The library only looks up a key as it begins a change, which it skips for a repeat. So this
+  // begins one, and fails in order to roll it back and leave the key unused.
+  change_once(call, key, tx => {
+    check_details(edit tx, office, call.inputs<Inputs>().new)
+    fail IsNew {}
+  }) catch IsNew(_) {
+    return none
+  }
+}
+
+fn check_details(edit tx: Tx, office: Office, details: Details) {
+  claim never uses Db.write
+
+  calendar.check_has_come(details.day)
+  accounts.check_is_landowner(edit tx, office.reader(), details.landowner_id)
+}
+
+// Runs `f` as a `change` route would, in a transaction that also keeps its reply under the key.
+inline fn change_once<E>(
+  call: Call,
+  key: repeats.Key?,
+  f: marks.Change<Tx, Created<Payment>, E>,
+) -> http.Response {
+  verbs.change_once<http.Router<Text>, Office, Inputs, Created<Payment>>(
+    call,
+    key,
+    :optional,
+    (_, tx) => f(edit tx),
+  )
+}
+
+// Another copy of the server has paid the landowner since what they're owed was read.
+data PaidSince {}
+
 // Transactions are serializable, so of two payments that are saved at once by two copies of the
 // server, one is run again and finds that it hasn't counted the other.
-fn add_payment(office: Office, edit tx: Tx, new: Details, found: Owed?) -> Created<Payment> {
+fn save_if_owed(edit tx: Tx, office: Office, new: Details, owed: Owed) -> Created<Payment> {
+  require owed.landowner_id == new.landowner_id
+
   // A payment is saved once, and only if its landowner was found to be owed as much, and this
   // transaction found that they haven't been paid since.
   claim before save(_, _, saved) {
-    found is some(owed)
-      and owed.landowner_id == saved.landowner_id
+    owed.landowner_id == saved.landowner_id
       and saved.amount <= owed.amount
       and any ledger.is_paid_since(_, _, asked) returned false { asked == owed }
   }
@@ -88,13 +134,7 @@ fn add_payment(office: Office, edit tx: Tx, new: Details, found: Owed?) -> Creat
   claim save.calls.size <= 1
   claim never uses Db.write except [save]
 
-  calendar.check_has_come(new.day)
-  accounts.check_is_landowner(edit tx, office.reader(), new.landowner_id)
-  owed = found else fail MustRead { landowner_id: new.landowner_id }
-  if owed.landowner_id != new.landowner_id or ledger.is_paid_since(edit tx, office.reader(), owed) {
-    fail MustRead { landowner_id: new.landowner_id }
-  }
-
+  if ledger.is_paid_since(edit tx, office.reader(), owed) { fail PaidSince {} }
   if new.amount > owed.amount {
     fail error.conflict("That's more than the landowner is owed.", code: "more_than_owed")
   }
@@ -107,8 +147,4 @@ fn save(edit tx: Tx, office: Office, new: Details) -> Payment {
     insert into {access.payments_to_enter(office)} (landowner_id, day, amount)
     values ({new.landowner_id}, {new.day}, {new.amount}) returning *
     """))
-}
-
-fn remove_payment(office: Office, edit tx: Tx, id: Int) {
-  tx.must_change("delete from {access.payments_to_enter(office)} where id = {id}")
 }
