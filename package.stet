@@ -7,6 +7,7 @@ limits src/main.stet
 
   // One file says which rows a statement can reach. Plain SQL can reach any.
   only src/access may use server/tables
+  only src/accounts may use src/access.token_owner
   nobody may use db.unchecked
 
   // Every route that reads waits its turn.

@@ -1,135 +1,15 @@
-// Who is calling, and which rows they may reach. A statement takes each table from one of these
-// functions, so a handler can only reach what its caller may.
+// Which rows each caller may reach. A statement takes each table from one of these functions, so a
+// handler can only reach what its caller may.
 
-import error
-import json { Json }
-import keys
 import sql { Row }
 import time { Date }
-import server/auth
-import server/http { SignedIn }
 import server/row_ids
 import server/tables
-import server/verbs { NoDatabase }
 import ./amounts { Pounds, Quantity }
+import ./callers { Crew, Farmer, Member, Office, Reader, Role }
 import ./loads { Heading }
 import ./outcomes { Facts }
 import ./rent
-
-// ## Callers
-
-pub type Role = landowner | hand | office | farmer
-pub Role is Json
-pub Role is Row
-
-data Person { id: Int, role: Role }
-
-// Refuses a caller whose role isn't listed. The library holds what `sign_in` gave it.
-fn admit_roles(by: SignedIn<Text>, allowed: [Role]) -> Person {
-  claim if succeeds { result.role == Role.all[by.role] }
-
-  role = Role.all[by.role]
-  if not allowed.has(role) { fail error.forbidden() }
-  Person { id: by.id.to_int() else panic("an account's id is a number"), role }
-}
-
-fn refused_roles(allowed: [Role]) -> List<Str> {
-  Role.all.filter(role => not allowed.has(role)).map(role => role.name)
-}
-
-// Manages accounts, ponds and leases.
-pub check Farmer { person: Person }
-
-pub Farmer is verbs.Caller<Text> {
-  checks = refused_roles([:farmer])
-  fn admit(take by: SignedIn<Text>, _given: (), edit _tx: NoDatabase) -> Farmer {
-    claim if succeeds { Role.all[by.role] == :farmer }
-
-    Farmer { person: admit_roles(by, [:farmer]) }
-  }
-}
-
-pub fn Farmer.reader(self) -> Reader { Reader { person: @person } }
-
-// Anyone with an account.
-pub check Member { person: Person }
-
-pub Member is verbs.Caller<Text> {
-  checks = refused_roles(Role.all)
-  fn admit(take by: SignedIn<Text>, _given: (), edit _tx: NoDatabase) -> Member {
-    Member { person: admit_roles(by, Role.all) }
-  }
-}
-
-// Enters prices, loads and payments.
-pub check Office { person: Person }
-
-pub Office is verbs.Caller<Text> {
-  checks = refused_roles([:office, :farmer])
-  fn admit(take by: SignedIn<Text>, _given: (), edit _tx: NoDatabase) -> Office {
-    // The office sees money, and everyone's ponds.
-    claim if succeeds { Role.all[by.role] is not :hand | :landowner }
-
-    Office { person: admit_roles(by, [:office, :farmer]) }
-  }
-}
-
-pub fn Office.reader(self) -> Reader { Reader { person: @person } }
-
-// Logs runs.
-pub check Crew { person: Person }
-
-pub Crew is verbs.Caller<Text> {
-  checks = refused_roles([:hand, :office, :farmer])
-  fn admit(take by: SignedIn<Text>, _given: (), edit _tx: NoDatabase) -> Crew {
-    // The crew sees everyone's ponds.
-    claim if succeeds { Role.all[by.role] != :landowner }
-
-    Crew { person: admit_roles(by, [:hand, :office, :farmer]) }
-  }
-}
-
-pub fn Crew.id(self) -> Int { @person.id }
-
-pub fn Crew.member(self) -> Member { Member { person: @person } }
-
-// Reads reports, loads, leases and payments, which have money in them.
-pub check Reader { person: Person }
-
-pub Reader is verbs.Caller<Text> {
-  checks = refused_roles([:landowner, :office, :farmer])
-  fn admit(take by: SignedIn<Text>, _given: (), edit _tx: NoDatabase) -> Reader {
-    claim if succeeds { Role.all[by.role] != :hand }
-
-    Reader { person: admit_roles(by, [:landowner, :office, :farmer]) }
-  }
-}
-
-pub fn Reader.member(self) -> Member { Member { person: @person } }
-
-pub fn Reader.is_landowner(self) -> Bool { @person.role == :landowner }
-
-// The first migration adds this account, which is a farmer's.
-pub const admin_id = 1
-
-data TokenOwner is Row { id: Int, role: Role }
-
-// The first farmer's token is a setting. Every other is stored, as its hash.
-pub fn sign_in(request: http.SignInRequest, admin_token: keys.Key) -> auth.SignIn<Text> {
-  proof = auth.verify_key("ADMIN_TOKEN", request.bearer(), admin_token) catch e {
-    return auth.key_unavailable(e)
-  }
-
-  if proof is not none {
-    return auth.by_proof_lookup(proof, _ => :found("{admin_id}", Int(Role.farmer)))
-  }
-
-  auth.by_hash(request.bearer(), hash => {
-    owner = Accounts.whole().find_by_token<TokenOwner>("token_hash", hash) else return :unknown
-    if owner.id == admin_id { return :unknown }  // An older build could give it a second token.
-    :found("{owner.id}", Int(owner.role))
-  })
-}
 
 // ## Accounts
 
@@ -143,12 +23,19 @@ Accounts is tables.Shared {
 
 pub fn accounts(_: Farmer) -> sql.Writable<Accounts, sql.Everyone> { Accounts.rows() }
 
+pub data TokenOwner is Row { id: Int, role: Role }
+
+// This is for signing in, so there's no caller yet.
+pub fn token_owner(hash: [u8; 32]) -> TokenOwner? {
+  Accounts.whole().find_by_token<TokenOwner>("token_hash", hash)
+}
+
 pub data Landowner is Row { id: Int, name: Text }
 
 // A landowner only sees themself.
 pub fn landowners(reader: Reader) -> sql.Rows<Landowner> {
   all: sql.Rows<Landowner> = "select id, name from {Accounts.rows()} where role = 'landowner'"
-  if reader.person.role == :landowner { all.where("id = {reader.person.id}") } else { all }
+  if reader.is_landowner() { all.where("id = {reader.id()}") } else { all }
 }
 
 // ## Ponds
@@ -161,14 +48,13 @@ pub Ponds is row_ids.Table {
   fn column() -> row_ids.Column { Ponds.whole().ids_in("id") }
 }
 
-fn Person.ponds(self) -> sql.Writable<Ponds, sql.Everyone> {
-  match @role {
-    :landowner => Ponds.rows().where("landowner_id = {@id}")
-    :hand | :office | :farmer => Ponds.rows()
+pub fn visible_ponds(member: Member) -> sql.Rows<Ponds> {
+  all = Ponds.rows().read_only()
+  match member.role() {
+    :landowner => all.where("landowner_id = {member.id()}")
+    :hand | :office | :farmer => all
   }
 }
-
-pub fn visible_ponds(member: Member) -> sql.Rows<Ponds> { member.person.ponds().read_only() }
 
 pub fn ponds_to_run(_: Crew) -> sql.Rows<Ponds> { Ponds.rows().read_only() }
 
@@ -203,11 +89,9 @@ pub Runs is row_ids.Table {
 }
 
 // A run is seen by whoever sees its pond.
-fn Person.runs(self) -> sql.Rows<Runs> {
-  Runs.rows().where("pond_id in (select pond.id from {@ponds()})").read_only()
+pub fn visible_runs(member: Member) -> sql.Rows<Runs> {
+  Runs.rows().where("pond_id in (select pond.id from {visible_ponds(member)})").read_only()
 }
-
-pub fn visible_runs(member: Member) -> sql.Rows<Runs> { member.person.runs() }
 
 pub fn all_runs(_: Office) -> sql.Rows<Runs> { Runs.rows().read_only() }
 
@@ -215,7 +99,7 @@ pub fn runs_to_log(_: Crew) -> sql.Writable<Runs, sql.Everyone> { Runs.rows() }
 
 // Once a run is in a load, moving it to another pond would move money, so that's the office's job.
 pub fn runs_to_correct(crew: Crew) -> sql.Writable<Runs, sql.Everyone> {
-  if crew.person.role is :office | :farmer { return Runs.rows() }
+  if crew.member().role() is :office | :farmer { return Runs.rows() }
   Runs.rows().where("""
     logged_by = {crew.id()} and not exists (select 1 from {Shares.rows()} where run_id = run.id)
     """)
@@ -249,13 +133,13 @@ pub fn shares(_: Office) -> sql.Writable<Shares, sql.Everyone> { Shares.rows() }
 pub fn visible_shares(reader: Reader) -> sql.Rows<Shares> {
   all = Shares.rows().read_only()
   if not reader.is_landowner() { return all }
-  all.where("run_id in (select run.id from {reader.person.runs()})")
+  all.where("run_id in (select run.id from {visible_runs(reader.member())})")
 }
 
 // With a `pond_id`, only those with sacks from that pond, if the reader may see it. The sums are
 // subqueries, so that they're only worked out for the loads on a page.
 pub fn visible_loads(reader: Reader, pond_id: Int? = none) -> sql.Rows<Heading> {
-  var loads = Loads.rows(), runs = reader.person.runs()
+  var loads = Loads.rows(), runs = visible_runs(reader.member())
   if pond_id is some(id) { runs = runs.where("pond_id = {id}") }
   if reader.is_landowner() or pond_id is not none {
     loads =
@@ -283,7 +167,7 @@ pub data SoldSacks is Row { run_id: Int, sacks: Int }
 // The sacks that each load took from the caller's runs, without the money.
 pub fn sold_sacks(member: Member) -> sql.Rows<SoldSacks> {
   """
-    select run_id, share.sacks from {Shares.rows()} join {member.person.runs()} on run.id = run_id
+    select run_id, share.sacks from {Shares.rows()} join {visible_runs(member)} on run.id = run_id
     """
 }
 
@@ -298,11 +182,11 @@ pub Leases is row_ids.Table {
 }
 
 // A landowner's leases, payments and rent are theirs to see, whoever has the ponds now.
-fn Reader.own<T: sql.Named>(self, rows: sql.Rows<T>) -> sql.Rows<T> {
-  if @person.role == :landowner { rows.where("landowner_id = {@person.id}") } else { rows }
+fn own<T: sql.Named>(reader: Reader, rows: sql.Rows<T>) -> sql.Rows<T> {
+  if reader.is_landowner() { rows.where("landowner_id = {reader.id()}") } else { rows }
 }
 
-pub fn visible_leases(reader: Reader) -> sql.Rows<Leases> { reader.own(Leases.rows().read_only()) }
+pub fn visible_leases(reader: Reader) -> sql.Rows<Leases> { own(reader, Leases.rows().read_only()) }
 
 pub fn leases_to_manage(_: Farmer) -> sql.Writable<Leases, sql.Everyone> { Leases.rows() }
 
@@ -315,7 +199,7 @@ pub Payments is row_ids.Table {
 }
 
 pub fn visible_payments(reader: Reader) -> sql.Rows<Payments> {
-  reader.own(Payments.rows().read_only())
+  own(reader, Payments.rows().read_only())
 }
 
 pub fn payments_to_enter(_: Office) -> sql.Writable<Payments, sql.Everyone> { Payments.rows() }
@@ -361,7 +245,7 @@ fn with_sales_and_lease(runs: sql.Rows<Runs>) -> sql.Rows<SoldRun> {
 
 // The reader's runs, each with its own prices, shares and lease and nothing else of those tables.
 pub fn run_facts(reader: Reader) -> sql.Rows<Facts> {
-  (runs, prices) = (with_sales_and_lease(reader.person.runs()), Prices.rows())
+  (runs, prices) = (with_sales_and_lease(visible_runs(reader.member())), Prices.rows())
   """
     select run.*,
       (select max(earlier.day) from {Runs.rows()} earlier

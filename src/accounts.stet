@@ -1,6 +1,7 @@
-// The farmer adds accounts, and hands out and takes back their tokens.
+// The farmer adds accounts, and hands out and takes back their tokens, with which people sign in.
 import error
 import json { Json }
+import keys
 import sql { Row }
 import server/auth
 import server/db { Page, Tx }
@@ -8,7 +9,8 @@ import server/http { Created }
 import server/owned
 import server/row
 import server/verbs { Verbs }
-import ./access { Farmer, Reader, Role }
+import ./access
+import ./callers { Farmer, Reader, Role }
 import ./turns
 
 pub fn add_routes(edit router: http.Router<Text>) {
@@ -51,7 +53,7 @@ fn revoke_token(farmer: Farmer, edit tx: Tx, id: Int) {
 }
 
 fn check_token_is_stored(id: Int) {
-  if id == access.admin_id {
+  if id == admin_id {
     fail error.conflict(
       "That account's token is the setting ADMIN_TOKEN. Change that setting, and restart the server.",
       code: "admin_token",
@@ -64,4 +66,26 @@ pub fn check_is_landowner(edit tx: Tx, reader: Reader, id: Int) {
   if tx.one<Int>("select id from {access.landowners(reader)} landowner where id = {id}") is none {
     fail error.with_field(error.bad_request("isn't a landowner's account"), "landowner_id")
   }
+}
+
+// ## Signing in
+
+// The first migration adds this account, which is a farmer's.
+const admin_id = 1
+
+// The first farmer's token is a setting. Every other is stored, as its hash.
+pub fn sign_in(request: http.SignInRequest, admin_token: keys.Key) -> auth.SignIn<Text> {
+  proof = auth.verify_key("ADMIN_TOKEN", request.bearer(), admin_token) catch e {
+    return auth.key_unavailable(e)
+  }
+
+  if proof is not none {
+    return auth.by_proof_lookup(proof, _ => :found("{admin_id}", Int(Role.farmer)))
+  }
+
+  auth.by_hash(request.bearer(), hash => {
+    owner = access.token_owner(hash) else return :unknown
+    if owner.id == admin_id { return :unknown }  // An older build could give it a second token.
+    :found("{owner.id}", Int(owner.role))
+  })
 }

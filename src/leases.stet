@@ -10,10 +10,11 @@ import server/owned
 import server/row
 import server/row_ids { Id }
 import server/verbs { Verbs }
-import ./access { Farmer, Leases, Reader }
+import ./access { Leases }
 import ./accounts
 import ./amounts { Percent, UnitPrice }
 import ./calendar { Day }
+import ./callers { Farmer, Reader }
 import ./turns
 
 pub fn add_routes(edit router: http.Router<Text>) {

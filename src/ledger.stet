@@ -4,9 +4,10 @@ import json { Json }
 import sql { Row }
 import time { Date }
 import server/db { Tx }
-import ./access { Landowner, LeasedRun, Reader }
+import ./access { Landowner, LeasedRun }
 import ./amounts { Pounds, Usd }
 import ./calendar
+import ./callers { Reader }
 
 // A pond's runs under the landowner's leases, this season.
 pub data Line {

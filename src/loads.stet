@@ -11,9 +11,10 @@ import server/owned
 import server/row
 import server/row_ids { Id }
 import server/verbs { Verbs }
-import ./access { Loads, Office, Reader }
+import ./access { Loads }
 import ./amounts { Pounds, Usd }
 import ./calendar { Day }
+import ./callers { Office, Reader }
 import ./sharing { Line, Part, Share }
 import ./turns
 

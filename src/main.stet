@@ -10,7 +10,6 @@ import server/config
 import server/db { Db }
 import server/http
 import server/slots
-import ./access
 import ./accounts
 import ./database
 import ./outcomes { Facts }
@@ -85,7 +84,7 @@ pub fn main() {
           host,
           port,
           http_config,
-          request => access.sign_in(request, admin_token),
+          request => accounts.sign_in(request, admin_token),
           http.json_errors,
           add_routes,
         )

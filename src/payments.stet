@@ -12,10 +12,11 @@ import server/repeats
 import server/row
 import server/row_ids { Id }
 import server/verbs { NoDatabase, Verbs }
-import ./access { Office, Payments, Reader }
+import ./access { Payments }
 import ./accounts
 import ./amounts { Usd }
 import ./calendar { Day }
+import ./callers { Office, Reader }
 import ./ledger { Owed }
 import ./turns
 

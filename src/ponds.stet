@@ -8,8 +8,9 @@ import server/owned
 import server/row
 import server/row_ids { Id }
 import server/verbs { Verbs }
-import ./access { Farmer, Member, Ponds }
+import ./access { Ponds }
 import ./accounts
+import ./callers { Farmer, Member }
 import ./turns
 
 pub fn add_routes(edit router: http.Router<Text>) {

@@ -8,9 +8,10 @@ import server/db { Page, Tx }
 import server/http
 import server/owned
 import server/verbs { Verbs }
-import ./access { Crew, Office }
+import ./access
 import ./amounts { UnitPrice }
 import ./calendar { Day }
+import ./callers { Crew, Office }
 import ./turns
 
 pub fn add_routes(edit router: http.Router<Text>) {

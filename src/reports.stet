@@ -9,8 +9,9 @@ import time { Date }
 import server/db { Page, Tx }
 import server/http
 import server/owned
-import ./access { Landowner, Reader }
+import ./access { Landowner }
 import ./calendar { Day }
+import ./callers { Reader }
 import ./groups { Dimension, Group, Groups }
 import ./ledger { Statement }
 import ./outcomes { Facts, Outcome }

@@ -9,9 +9,10 @@ import server/owned
 import server/row
 import server/row_ids { Id }
 import server/verbs { Verbs }
-import ./access { Crew, Member, Runs }
+import ./access { Runs }
 import ./amounts { Boat, Fahrenheit, Quantity, Sacks, Traps }
 import ./calendar { Day }
+import ./callers { Crew, Member }
 import ./prices { Item }
 import ./turns
 
