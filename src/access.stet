@@ -1,11 +1,12 @@
 // Which rows each caller may reach. A statement takes each table from one of these functions, so a
 // handler can only reach what its caller may.
+part access_reports
 
 import sql { Row }
 import time { Date }
 import server/row_ids
 import server/tables
-import ./amounts { Pounds, Quantity }
+import ./amounts { Pounds, Quantity, Usd }
 import ./callers { Crew, Farmer, Member, Office, Reader, Role }
 import ./loads { Heading }
 import ./outcomes { Facts }
@@ -136,17 +137,27 @@ pub fn visible_shares(reader: Reader) -> sql.Rows<Shares> {
   all.where("run_id in (select run.id from {visible_runs(reader.member())})")
 }
 
-// With a `pond_id`, only those with sacks from that pond, if the reader may see it. The sums are
-// subqueries, so that they're only worked out for the loads on a page.
+// With a `pond_id`, only those with sacks from that pond, if the reader may see it.
 pub fn visible_loads(reader: Reader, pond_id: Int? = none) -> sql.Rows<Heading> {
-  var loads = Loads.rows(), runs = visible_runs(reader.member())
-  if pond_id is some(id) { runs = runs.where("pond_id = {id}") }
-  if reader.is_landowner() or pond_id is not none {
-    loads =
-      loads.where("id in (select load_id from {Shares.rows()} join {runs} on run.id = run_id)")
+  if reader.is_landowner() {
+    return own_part_of(reader, loads_with_sacks_from(reader, pond_id))
   }
 
-  if not reader.is_landowner() { return "select * from {loads}" }
+  if pond_id is none { return "select * from {Loads.rows()}" }
+  "select * from {loads_with_sacks_from(reader, pond_id)}"
+}
+
+// From the reader's ponds, or from just one of them.
+fn loads_with_sacks_from(reader: Reader, pond_id: Int?) -> sql.Rows<Loads> {
+  var runs = visible_runs(reader.member())
+  if pond_id is some(id) { runs = runs.where("pond_id = {id}") }
+  Loads.rows()
+    .read_only()
+    .where("id in (select load_id from {Shares.rows()} join {runs} on run.id = run_id)")
+}
+
+// The sums are subqueries, so that they're only worked out for the loads on a page.
+fn own_part_of(reader: Reader, loads: sql.Rows<Loads>) -> sql.Rows<Heading> {
   theirs = visible_shares(reader)
   """
     select id, day, buyer,
@@ -203,88 +214,3 @@ pub fn visible_payments(reader: Reader) -> sql.Rows<Payments> {
 }
 
 pub fn payments_to_enter(_: Office) -> sql.Writable<Payments, sql.Everyone> { Payments.rows() }
-
-// ## Reports
-
-data SoldRun is Row {
-  id: Int,
-  pond_id: Int,
-  day: Date,
-  boat: Int,
-  bait: Text,
-  water_f: Int?,
-  traps: Int,
-  sacks: Int,
-  bait_pounds: Quantity,
-  fuel_gallons: Quantity,
-  labor_hours: Quantity,
-  sacks_sold: Int,
-  pounds: Pounds,
-  sold: rent.Basis,
-  lease_id: Int?,  // of the lease that covers it
-}
-
-// No two leases of a pond share a day, so each run is here once. To save time, a load is only
-// looked up if the run's share of it fetched nothing.
-fn with_sales_and_lease(runs: sql.Rows<Runs>) -> sql.Rows<SoldRun> {
-  """
-    select run.*, sold.*, lease.id as lease_id,
-      coalesce(lease.percent, 0) as percent, coalesce(lease.per_pound, 0) as per_pound
-    from {runs}
-    left join {Leases.rows()}
-      on lease.pond_id = run.pond_id and run.day between lease.first_day and lease.last_day,
-    lateral (
-      select coalesce(sum(share.sacks), 0) as sacks_sold,
-        coalesce(sum(share.pounds), 0) as pounds, coalesce(sum(share.revenue), 0) as revenue,
-        coalesce(sum(share.pounds) filter (where share.revenue > 0
-          or (select load.revenue from {Loads.rows()} where load.id = share.load_id) > 0
-        ), 0) as paid_pounds
-      from {Shares.rows()} where share.run_id = run.id) sold
-    """
-}
-
-// The reader's runs, each with its own prices, shares and lease and nothing else of those tables.
-pub fn run_facts(reader: Reader) -> sql.Rows<Facts> {
-  (runs, prices) = (with_sales_and_lease(visible_runs(reader.member())), Prices.rows())
-  """
-    select run.*,
-      (select max(earlier.day) from {Runs.rows()} earlier
-        where earlier.pond_id = run.pond_id and earlier.day < run.day) as previous_day,
-      (select price from {prices} where item = run.bait and from_day <= run.day
-        order by from_day desc limit 1) as bait_price,
-      (select price from {prices} where item = 'fuel' and from_day <= run.day
-        order by from_day desc limit 1) as fuel_price,
-      (select price from {prices} where item = 'labor' and from_day <= run.day
-        order by from_day desc limit 1) as labor_price
-    from {runs} run
-    """
-}
-
-pub data LeasedPond is Row { landowner_id: Int, id: Int, name: Text }
-
-// A pond is here once for each landowner who has had a lease of it.
-pub fn leased_ponds(reader: Reader) -> sql.Rows<LeasedPond> {
-  """
-    select distinct lease.landowner_id, pond.id, pond.name
-    from {visible_leases(reader)} join {Ponds.rows()} on pond.id = lease.pond_id
-    """
-}
-
-pub data LeasedRun is Row {
-  landowner_id: Int,
-  pond_id: Int,
-  day: Date,
-  unsold_sacks: Int,
-  pounds: Pounds,
-  sold: rent.Basis,
-}
-
-// The runs that the reader's leases cover, without how they were run or what they cost.
-pub fn leased_runs(reader: Reader) -> sql.Rows<LeasedRun> {
-  """
-    select lease.landowner_id, run.pond_id, run.day, run.sacks - run.sacks_sold as unsold_sacks,
-      run.pounds, run.revenue, run.paid_pounds, run.percent, run.per_pound
-    from {with_sales_and_lease(Runs.rows().read_only())} run
-    join {visible_leases(reader)} on lease.id = run.lease_id
-    """
-}

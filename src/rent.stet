@@ -1,5 +1,5 @@
 // What a run owes under a lease. Margins and landowners' accounts both get it from here.
-import sql { Row }
+import sql { Row, Sql }
 import ./amounts { Percent, Pounds, UnitPrice, Usd }
 
 // These are of all of a run's loads together, so they can be more than a Quantity.
@@ -9,10 +9,15 @@ pub type PoundsSold = Pounds where it >= 0
 // What a run has sold so far, and its lease's terms. With no lease, both of those are 0.
 pub data Basis is Row {
   revenue: Revenue,
-  paid_pounds: PoundsSold,  // from the loads that fetched anything
+  paid_pounds: PoundsSold,  // of the shares that bear rent
   percent: Percent,
   per_pound: UnitPrice,
 }
+
+// A run's share of a load bears rent by the pound if that whole load fetched anything, even if the
+// share or one of its grades didn't. So dead sacks, which are a load of their own at $0, bear none.
+// The share's own revenue is only tested to save looking up its load.
+pub const share_bears_rent: Sql = "(share.revenue > 0 or share.load_revenue > 0)"
 
 pub fn Basis.rent(self) -> Usd {
   claim result == @rent_on_revenue() + @rent_on_pounds()
