@@ -24,134 +24,10 @@ pub Verdict is Json
 
 pub data Advice { verdict: Verdict, best_days: DaysInWater?, intervals: List<Interval> }
 
-// The rule, in its own words and numbers: advice rests on runs of the last 30 days that are all
-// sold.
-pub spec fn of_last_30_days(runs: [Outcome], as_of: Date) -> [Outcome] {
-  runs.filter(run => as_of.day_number() - 30 < run.day.day_number() <= as_of.day_number())
-}
-
-spec fn sold_out(runs: [Workday]) -> [Workday] { runs.filter(run => run.is_settled) }
-
-spec fn at_interval(runs: [Workday], days: Int) -> [Workday] {
-  runs.filter(run => run.days_in_water == some(days))
-}
-
-spec fn margin_of(runs: [Workday]) -> Int { runs.sum(run => run.margin.units) }
-spec fn traps_of(runs: [Workday]) -> Int { runs.sum(run => run.traps) }
-spec fn shows_profit(runs: [Workday]) -> Bool { runs.size >= 3 and margin_of(runs) >= 0 }
-
-spec fn still_pays(runs: [Workday]) -> Bool {
-  shows_profit(runs) and shows_profit(runs.last_items(3))
-}
-
-// Whether `days` earned no more for each trap and day than `best` did.
-spec fn pays_no_more(runs: [Workday], days: Int, best: Int) -> Bool {
-  (these, those) = (at_interval(runs, days), at_interval(runs, best))
-  margin_of(these) * (traps_of(those) * best) <= margin_of(those) * (traps_of(these) * days)
-}
-
-// Nobody is sent out at an interval that too few runs support, or that lost money, either in all or
-// on its latest three.
-spec fn is_supported(best_days: Int?, lately: [Workday]) -> Bool {
-  if best_days is some(best) { still_pays(at_interval(sold_out(lately), best)) }
-}
-
-// If any interval qualifies, then one is recommended, and none that qualifies pays better. A longer
-// one doesn't even pay as well.
-spec fn is_best(best_days: Int?, lately: [Workday]) -> Bool {
-  opaque
-  known = sold_out(lately)
-  every days in 1..366 {
-    if still_pays(at_interval(known, days)) {
-      best_days is some(best)
-        and pays_no_more(known, days, best)
-        and (days <= best or not pays_no_more(known, best, days))
-    }
-  }
-}
-
-// There's no verdict without three settled runs, or while more than half of the runs with a catch
-// are unsettled. Otherwise the latest three decide. Only a pond that pays has a best interval.
-spec fn is_verdict_on(verdict: Verdict, best_days: Int?, lately: [Workday]) -> Bool {
-  (known, caught) = (sold_out(lately), lately.filter(run => run.sacks > 0))
-  can_tell = known.size >= 3 and 2 * caught.count(run => not run.is_settled) <= caught.size
-  pays = shows_profit(known.last_items(3))
-  (verdict == :worth_running) == (can_tell and pays)
-    and (verdict == :not_paying) == (can_tell and not pays)
-    and if verdict == :worth_running { is_best(best_days, lately) } else { best_days is none }
-}
-
-// Nobody is sent out to a pond whose latest three runs lost money, whatever it did before them.
-spec fn heeds_losses(verdict: Verdict, best_days: Int?, lately: [Workday]) -> Bool {
-  known = sold_out(lately)
-  every first in known {
-    since = known.filter(run => run.day >= first.day)
-    if since.size == 3 and margin_of(since) < 0 { verdict != :worth_running and best_days is none }
-  }
-}
-
-// Nor at an interval whose own latest three runs lost money, however the other intervals have done.
-spec fn heeds_interval_losses(best_days: Int?, lately: [Workday]) -> Bool {
-  if best_days is some(best) {
-    tried = at_interval(sold_out(lately), best)
-    every first in tried {
-      since = tried.filter(run => run.day >= first.day)
-      if since.size == 3 { margin_of(since) >= 0 }
-    }
-  }
-}
-
-// Nobody is told anything of a pond while more of its catches are waiting than have been sold.
-spec fn waits_for_sales(verdict: Verdict, best_days: Int?, lately: [Workday]) -> Bool {
-  waiting = lately.count(run => run.sacks > 0 and not run.is_settled)
-  sold = lately.count(run => run.sacks > 0 and run.is_settled)
-  if waiting > sold { verdict == :too_few_runs and best_days is none }
-}
-
-// However many boats went out, a verdict or an interval has three different days behind it.
-spec fn rests_on_three_days(verdict: Verdict, best_days: Int?, runs: [Outcome]) -> Bool {
-  (verdict == :too_few_runs or has_three_days(runs))
-    and (best_days is none or has_three_days(runs.filter(run => run.days_in_water == best_days)))
-}
-
-spec fn has_three_days(runs: [Outcome]) -> Bool {
-  any first in runs {
-    any second in runs {
-      any third in runs { first.day < second.day < third.day }
-    }
-  }
-}
-
-// The rule and the harms above, of a pond's recent runs once each day's are added together.
-pub spec fn is_advice_on(verdict: Verdict, best_days: Int?, runs: [Outcome], as_of: Date) -> Bool {
-  opaque
-  by_boat = of_last_30_days(runs, as_of)
-  if not (workdays.of(by_boat) returns _) { return false }
-  lately = workdays.of(by_boat)
-  is_supported(best_days, lately)
-    and is_verdict_on(verdict, best_days, lately)
-    and heeds_losses(verdict, best_days, lately)
-    and heeds_interval_losses(best_days, lately)
-    and waits_for_sales(verdict, best_days, lately)
-    and rests_on_three_days(verdict, best_days, by_boat)
-}
-
-// Each interval that was tried is listed once, from the shortest, with its own runs' totals.
-spec fn are_intervals_of(intervals: [Interval], known: [Workday]) -> Bool {
-  opaque
-  (every interval in intervals { interval.runs > 0 and describes(interval, known) })
-    and (every run in known {
-      if run.days_in_water is some(days) {
-        any interval in intervals { interval.days == days }
-      }
-    })
-    and every i in 1..intervals.size { intervals[i - 1].days < intervals[i].days }
-}
-
 // `runs` are one pond's, in any order.
 pub fn advise(runs: [Outcome], as_of: Date) -> Advice {
   claim is_advice_on(result.verdict, result.best_days, runs, as_of)
-  claim are_intervals_of(result.intervals, sold_out(workdays.of(of_last_30_days(runs, as_of))))
+  claim are_intervals_of(result.intervals, settled_of(workdays.of(of_last_30_days(runs, as_of))))
 
   by_boat = runs.filter(run => is_recent(run, as_of))
   prove by_boat == of_last_30_days(runs, as_of)
@@ -194,9 +70,9 @@ fn latest_covered_costs(settled: [Workday]) -> Bool {
 
 // Of two that pay the same, the longer wins, since it takes fewer trips.
 fn best_interval(settled: [Workday]) -> DaysInWater? {
-  claim if result is some(best) { still_pays(at_interval(settled, best)) }
+  claim if result is some(best) { paid_in_all_and_in_latest_three(at_interval(settled, best)) }
   claim every days in 1..366 {
-    if still_pays(at_interval(settled, days)) {
+    if paid_in_all_and_in_latest_three(at_interval(settled, days)) {
       result is some(best)
         and pays_no_more(settled, days, best)
         and (days <= best or not pays_no_more(settled, best, days))
@@ -206,11 +82,12 @@ fn best_interval(settled: [Workday]) -> DaysInWater? {
   var best: Interval? = none
   for days in 1..366 {
     invariant if best is some(leader) {
-      describes(leader, settled) and still_pays(at_interval(settled, leader.days))
+      has_totals_of(leader, settled)
+        and paid_in_all_and_in_latest_three(at_interval(settled, leader.days))
     }
 
     invariant every earlier in 1..days {
-      if still_pays(at_interval(settled, earlier)) {
+      if paid_in_all_and_in_latest_three(at_interval(settled, earlier)) {
         best is some(leader)
           and pays_no_more(settled, earlier, leader.days)
           and (earlier <= leader.days or not pays_no_more(settled, leader.days, earlier))
@@ -222,7 +99,9 @@ fn best_interval(settled: [Workday]) -> DaysInWater? {
     if not latest_covered_costs(settled.filter(run => run.days_in_water == some(days))) { continue }
     if best is some(leader) and leader.pays_more_than(interval) { continue }
     prove every earlier in 1..days {
-      if still_pays(at_interval(settled, earlier)) { pays_no_more(settled, earlier, days) }
+      if paid_in_all_and_in_latest_three(at_interval(settled, earlier)) {
+        pays_no_more(settled, earlier, days)
+      }
     } by {
       if best is some(leader) { pay_is_transitive(settled, earlier, leader.days, days) }
     }
@@ -233,15 +112,8 @@ fn best_interval(settled: [Workday]) -> DaysInWater? {
   best?.days
 }
 
-spec fn describes(interval: Interval, settled: [Workday]) -> Bool {
-  runs = at_interval(settled, interval.days)
-  interval.runs == runs.size
-    and interval.traps == traps_of(runs)
-    and interval.margin.units == margin_of(runs)
-}
-
 fn interval_of(settled: [Workday], days: DaysInWater) -> Interval {
-  claim result.days == days and describes(result, settled)
+  claim result.days == days and has_totals_of(result, settled)
 
   runs = settled.filter(run => run.days_in_water == some(days))
   Interval {
@@ -258,4 +130,142 @@ pub fn Interval.trap_days(self) -> Int { @traps * @days }
 // each trap and day, exactly.
 fn Interval.pays_more_than(self, other: Interval) -> Bool {
   i128(@margin.units) * other.trap_days() > i128(other.margin.units) * @trap_days()
+}
+
+// ## What's proved
+// These are written apart from the code above, so that one slip can't change both.
+
+// The rule, in its own words and numbers: advice rests on runs of the last 30 days that are
+// settled.
+pub spec fn of_last_30_days(runs: [Outcome], as_of: Date) -> [Outcome] {
+  runs.filter(run => as_of.day_number() - 30 < run.day.day_number() <= as_of.day_number())
+}
+
+spec fn settled_of(runs: [Workday]) -> [Workday] { runs.filter(run => run.is_settled) }
+
+spec fn at_interval(runs: [Workday], days: Int) -> [Workday] {
+  runs.filter(run => run.days_in_water == some(days))
+}
+
+spec fn margin_of(runs: [Workday]) -> Int { runs.sum(run => run.margin.units) }
+spec fn traps_of(runs: [Workday]) -> Int { runs.sum(run => run.traps) }
+
+// There are at least three of them, and together they covered their costs.
+spec fn paid_in_all(runs: [Workday]) -> Bool { runs.size >= 3 and margin_of(runs) >= 0 }
+
+spec fn paid_in_all_and_in_latest_three(runs: [Workday]) -> Bool {
+  paid_in_all(runs) and paid_in_all(runs.last_items(3))
+}
+
+// Whether `days` earned no more for each trap and day than `best` did.
+spec fn pays_no_more(runs: [Workday], days: Int, best: Int) -> Bool {
+  (these, those) = (at_interval(runs, days), at_interval(runs, best))
+  margin_of(these) * (traps_of(those) * best) <= margin_of(those) * (traps_of(these) * days)
+}
+
+// Nobody is sent out at an interval that too few runs support, or that lost money, either in all or
+// on its latest three.
+spec fn is_supported(best_days: Int?, recent: [Workday]) -> Bool {
+  if best_days is some(best) {
+    paid_in_all_and_in_latest_three(at_interval(settled_of(recent), best))
+  }
+}
+
+// If any interval qualifies, then one is recommended, and none that qualifies pays better. A longer
+// one doesn't even pay as well.
+spec fn is_best(best_days: Int?, recent: [Workday]) -> Bool {
+  opaque
+  settled = settled_of(recent)
+  every days in 1..366 {
+    if paid_in_all_and_in_latest_three(at_interval(settled, days)) {
+      best_days is some(best)
+        and pays_no_more(settled, days, best)
+        and (days <= best or not pays_no_more(settled, best, days))
+    }
+  }
+}
+
+// There's no verdict without three settled runs, or while more than half of the runs with a catch
+// are unsettled. Otherwise the latest three decide. Only a pond that pays has a best interval.
+spec fn is_verdict_on(verdict: Verdict, best_days: Int?, recent: [Workday]) -> Bool {
+  (settled, caught) = (settled_of(recent), recent.filter(run => run.sacks > 0))
+  can_tell = settled.size >= 3 and 2 * caught.count(run => not run.is_settled) <= caught.size
+  pays = paid_in_all(settled.last_items(3))
+  (verdict == :worth_running) == (can_tell and pays)
+    and (verdict == :not_paying) == (can_tell and not pays)
+    and if verdict == :worth_running { is_best(best_days, recent) } else { best_days is none }
+}
+
+// Nobody is sent out to a pond whose latest three runs lost money, whatever it did before them.
+spec fn heeds_losses(verdict: Verdict, best_days: Int?, recent: [Workday]) -> Bool {
+  settled = settled_of(recent)
+  every first in settled {
+    since = settled.filter(run => run.day >= first.day)
+    if since.size == 3 and margin_of(since) < 0 { verdict != :worth_running and best_days is none }
+  }
+}
+
+// Nor at an interval whose own latest three runs lost money, however the other intervals have done.
+spec fn heeds_interval_losses(best_days: Int?, recent: [Workday]) -> Bool {
+  if best_days is some(best) {
+    tried = at_interval(settled_of(recent), best)
+    every first in tried {
+      since = tried.filter(run => run.day >= first.day)
+      if since.size == 3 { margin_of(since) >= 0 }
+    }
+  }
+}
+
+// Nobody is told anything of a pond while more of its catches are waiting than have been sold.
+spec fn waits_for_sales(verdict: Verdict, best_days: Int?, recent: [Workday]) -> Bool {
+  waiting = recent.count(run => run.sacks > 0 and not run.is_settled)
+  sold = recent.count(run => run.sacks > 0 and run.is_settled)
+  if waiting > sold { verdict == :too_few_runs and best_days is none }
+}
+
+// However many boats went out, a verdict or an interval has three different days behind it.
+spec fn rests_on_three_days(verdict: Verdict, best_days: Int?, runs: [Outcome]) -> Bool {
+  (verdict == :too_few_runs or has_three_days(runs))
+    and (best_days is none or has_three_days(runs.filter(run => run.days_in_water == best_days)))
+}
+
+spec fn has_three_days(runs: [Outcome]) -> Bool {
+  any first in runs {
+    any second in runs {
+      any third in runs { first.day < second.day < third.day }
+    }
+  }
+}
+
+// The rule and the harms above, of a pond's recent runs once each day's are added together.
+pub spec fn is_advice_on(verdict: Verdict, best_days: Int?, runs: [Outcome], as_of: Date) -> Bool {
+  opaque
+  by_boat = of_last_30_days(runs, as_of)
+  if not (workdays.of(by_boat) returns _) { return false }
+  recent = workdays.of(by_boat)
+  is_supported(best_days, recent)
+    and is_verdict_on(verdict, best_days, recent)
+    and heeds_losses(verdict, best_days, recent)
+    and heeds_interval_losses(best_days, recent)
+    and waits_for_sales(verdict, best_days, recent)
+    and rests_on_three_days(verdict, best_days, by_boat)
+}
+
+spec fn has_totals_of(interval: Interval, settled: [Workday]) -> Bool {
+  runs = at_interval(settled, interval.days)
+  interval.runs == runs.size
+    and interval.traps == traps_of(runs)
+    and interval.margin.units == margin_of(runs)
+}
+
+// Each interval that was tried is listed once, from the shortest, with its own runs' totals.
+spec fn are_intervals_of(intervals: [Interval], settled: [Workday]) -> Bool {
+  opaque
+  (every interval in intervals { interval.runs > 0 and has_totals_of(interval, settled) })
+    and (every run in settled {
+      if run.days_in_water is some(days) {
+        any interval in intervals { interval.days == days }
+      }
+    })
+    and every i in 1..intervals.size { intervals[i - 1].days < intervals[i].days }
 }

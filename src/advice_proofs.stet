@@ -24,63 +24,65 @@ proof fn ratios_are_ordered(a: Int, x: Int, b: Int, y: Int, c: Int, z: Int) {
   claim if a * y <= b * x and b * z <= c * y { a * z <= c * x }
 }
 
-proof fn rule_does_no_harm(verdict: Verdict, best_days: Int?, lately: [Workday], runs: [Outcome]) {
-  require workdays.are_workdays_of(lately, runs)
-  require is_supported(best_days, lately), is_verdict_on(verdict, best_days, lately)
-  claim heeds_losses(verdict, best_days, lately)
-  claim heeds_interval_losses(best_days, lately)
-  claim waits_for_sales(verdict, best_days, lately)
+proof fn rule_does_no_harm(verdict: Verdict, best_days: Int?, recent: [Workday], runs: [Outcome]) {
+  require workdays.are_workdays_of(recent, runs)
+  require is_supported(best_days, recent), is_verdict_on(verdict, best_days, recent)
+  claim heeds_losses(verdict, best_days, recent)
+  claim heeds_interval_losses(best_days, recent)
+  claim waits_for_sales(verdict, best_days, recent)
   claim rests_on_three_days(verdict, best_days, runs)
 
-  latest_three_are_last(sold_out(lately))
-  if best_days is some(best) { latest_three_are_last(at_interval(sold_out(lately), best)) }
-  catches_are_sold_or_waiting(lately)
-  three_workdays_are_three_days(verdict, best_days, lately, runs)
+  latest_three_are_last(settled_of(recent))
+  if best_days is some(best) { latest_three_are_last(at_interval(settled_of(recent), best)) }
+  catches_are_sold_or_waiting(recent)
+  three_workdays_are_three_days(verdict, best_days, recent, runs)
 }
 
-proof fn catches_are_sold_or_waiting(lately: [Workday]) {
-  spec caught = lately.filter(run => run.sacks > 0)
-  spec waiting = lately.count(run => run.sacks > 0 and not run.is_settled)
+proof fn catches_are_sold_or_waiting(recent: [Workday]) {
+  spec caught = recent.filter(run => run.sacks > 0)
+  spec waiting = recent.count(run => run.sacks > 0 and not run.is_settled)
   claim caught.count(run => not run.is_settled) == waiting
-  claim caught.size == waiting + lately.count(run => run.sacks > 0 and run.is_settled)
+  claim caught.size == waiting + recent.count(run => run.sacks > 0 and run.is_settled)
 }
 
 // If just three settled runs are on or after some day, then they're the last three in the list.
-proof fn latest_three_are_last(known: [Workday]) {
-  require workdays.are_in_order(known)
-  claim every first in known {
-    since = known.filter(run => run.day >= first.day)
-    if since.size == 3 { since == known.last_items(3) }
+proof fn latest_three_are_last(settled: [Workday]) {
+  require workdays.are_in_order(settled)
+  claim every first in settled {
+    since = settled.filter(run => run.day >= first.day)
+    if since.size == 3 { since == settled.last_items(3) }
   }
 
-  prove every at, first in known { known.filter(run => run.day >= first.day) == known[at..] } by {
-    prove known == known[..at] + known[at..]
-    prove known[..at].filter(run => run.day >= first.day) == []
+  prove every at, first in settled {
+    settled.filter(run => run.day >= first.day) == settled[at..]
+  } by {
+    prove settled == settled[..at] + settled[at..]
+    prove settled[..at].filter(run => run.day >= first.day) == []
   }
 }
 
 proof fn three_workdays_are_three_days(
   verdict: Verdict,
   best_days: Int?,
-  lately: [Workday],
+  recent: [Workday],
   runs: [Outcome],
 ) {
-  require workdays.are_workdays_of(lately, runs)
-  require verdict == :too_few_runs or lately.size >= 3
-  require is_supported(best_days, lately)
+  require workdays.are_workdays_of(recent, runs)
+  require verdict == :too_few_runs or recent.size >= 3
+  require is_supported(best_days, recent)
   claim rests_on_three_days(verdict, best_days, runs)
 
-  prove every workday in lately {
+  prove every workday in recent {
     any run in runs {
       run.day == workday.day and run.days_in_water == workday.days_in_water
     }
   }
 
-  if verdict != :too_few_runs { days_differ(lately, runs) }
+  if verdict != :too_few_runs { days_differ(recent, runs) }
   if best_days is some(best) {
-    prove workdays.are_in_order(sold_out(lately))
+    prove workdays.are_in_order(settled_of(recent))
     days_differ(
-      at_interval(sold_out(lately), best),
+      at_interval(settled_of(recent), best),
       runs.filter(run => run.days_in_water == best_days),
     )
   }
