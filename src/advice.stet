@@ -34,9 +34,10 @@ pub fn advise(runs: [Outcome], as_of: Date) -> Advice {
   recent = workdays.of(by_boat)
   settled = recent.filter(run => run.is_settled)
   verdict = verdict_on(recent, settled)
-  best_days = if verdict == :worth_running { best_interval(settled) } else { none }
+  intervals = intervals_of(settled)
+  best_days = if verdict == :worth_running { best_interval(intervals, settled) } else { none }
   proof rule_does_no_harm(verdict, best_days, recent, by_boat)
-  Advice { verdict, best_days, intervals: intervals_of(settled) }
+  Advice { verdict, best_days, intervals }
 }
 
 fn intervals_of(settled: [Workday]) -> List<Interval> {
@@ -69,7 +70,9 @@ fn latest_covered_costs(settled: [Workday]) -> Bool {
 }
 
 // Of two that pay the same, the longer wins, since it takes fewer trips.
-fn best_interval(settled: [Workday]) -> DaysInWater? {
+fn best_interval(intervals: [Interval], settled: [Workday]) -> DaysInWater? {
+  proved require are_intervals_of(intervals, settled)
+
   claim if result is some(best) { paid_in_all_and_in_latest_three(at_interval(settled, best)) }
   claim every days in 1..366 {
     if paid_in_all_and_in_latest_three(at_interval(settled, days)) {
@@ -79,31 +82,35 @@ fn best_interval(settled: [Workday]) -> DaysInWater? {
     }
   }
 
+  proof intervals_are_in_order(intervals, settled)
   var best: Interval? = none
-  for days in 1..366 {
+  for at, interval in intervals {
     invariant if best is some(leader) {
-      has_totals_of(leader, settled)
+      intervals[..at].has(leader)
+        and has_totals_of(leader, settled)
         and paid_in_all_and_in_latest_three(at_interval(settled, leader.days))
     }
 
-    invariant every earlier in 1..days {
-      if paid_in_all_and_in_latest_three(at_interval(settled, earlier)) {
+    invariant every earlier in intervals[..at] {
+      if paid_in_all_and_in_latest_three(at_interval(settled, earlier.days)) {
         best is some(leader)
-          and pays_no_more(settled, earlier, leader.days)
-          and (earlier <= leader.days or not pays_no_more(settled, leader.days, earlier))
+          and pays_no_more(settled, earlier.days, leader.days)
+          and (earlier.days <= leader.days or not pays_no_more(settled, leader.days, earlier.days))
       }
     }
 
-    interval = interval_of(settled, days)
+    prove has_totals_of(interval, settled)
+    prove every earlier in intervals[..at] { earlier.days < interval.days }
+    days = interval.days
     if interval.runs < enough_runs or interval.margin < 0 { continue }
     if not latest_covered_costs(settled.filter(run => run.days_in_water == some(days))) { continue }
     if best is some(leader) and leader.pays_more_than(interval) { continue }
-    prove every earlier in 1..days {
-      if paid_in_all_and_in_latest_three(at_interval(settled, earlier)) {
-        pays_no_more(settled, earlier, days)
+    prove every earlier in intervals[..at] {
+      if paid_in_all_and_in_latest_three(at_interval(settled, earlier.days)) {
+        pays_no_more(settled, earlier.days, days)
       }
     } by {
-      if best is some(leader) { pay_is_transitive(settled, earlier, leader.days, days) }
+      if best is some(leader) { pay_is_transitive(settled, earlier.days, leader.days, days) }
     }
 
     best = interval

@@ -1,6 +1,23 @@
 // Why the interval that's left leading has beaten every other, and why the rule does no harm.
 part of advice
 
+// Every wait that some run had is among the intervals, after all the shorter ones.
+proof fn intervals_are_in_order(intervals: [Interval], settled: [Workday]) {
+  require are_intervals_of(intervals, settled)
+  claim every interval in intervals { has_totals_of(interval, settled) }
+  claim every i in 0..intervals.size {
+    every j in 0..i { intervals[j].days < intervals[i].days }
+  }
+
+  claim every days in 1..366 {
+    if at_interval(settled, days).size > 0 {
+      any interval in intervals { interval.days == days }
+    }
+  }
+
+  unfold are_intervals_of(intervals, settled)
+}
+
 proof fn pay_is_transitive(runs: [Workday], low: Int, middle: Int, high: Int) {
   require low >= 1, middle >= 1, high >= 1, at_interval(runs, middle).size > 0
   claim if pays_no_more(runs, low, middle) and pays_no_more(runs, middle, high) {
