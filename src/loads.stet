@@ -20,10 +20,7 @@ import ./turns
 
 pub fn add_routes(edit router: http.Router<Text>) {
   turns.add_read(edit router, "GET /loads", list_loads)
-  turns.add_read(edit router, "GET /loads/:id", (reader: Reader, id: Int) => {
-    turns.snapshot(:quick, tx => show_load(reader, edit tx, id))
-  })
-
+  turns.add_snapshot(edit router, "GET /loads/:id", :quick, show_load)
   router.change("POST /loads", add_load)
   router.change("PUT /loads/:id", replace_load)
   router.change("DELETE /loads/:id", remove_load)

@@ -21,25 +21,10 @@ import ./turns
 
 pub fn add_routes(edit router: http.Router<Text>) {
   turns.add_read(edit router, "GET /reports/runs", report_runs)
-  turns.add_read(
-    edit router,
-    "GET /reports/groups",
-    (reader: Reader, period: Period, query: Grouping) => {
-      turns.snapshot(:report, tx => report_groups(reader, edit tx, period, query))
-    },
-  )
-
-  turns.add_read(edit router, "GET /reports/ponds", (reader: Reader, period: Period) => {
-    turns.snapshot(:report, tx => report_ponds(reader, edit tx, period))
-  })
-
-  turns.add_read(edit router, "GET /reports/season", (reader: Reader, period: Period) => {
-    turns.snapshot(:report, tx => report_season(reader, edit tx, period))
-  })
-
-  turns.add_read(edit router, "GET /reports/rent", (reader: Reader, period: Period) => {
-    turns.snapshot(:report, tx => report_rent(reader, edit tx, period))
-  })
+  turns.add_snapshot(edit router, "GET /reports/groups", :report, report_groups)
+  turns.add_snapshot(edit router, "GET /reports/ponds", :report, report_ponds)
+  turns.add_snapshot(edit router, "GET /reports/season", :report, report_season)
+  turns.add_snapshot(edit router, "GET /reports/rent", :report, report_rent)
 }
 
 data OnePond is http.Query { pond_id: Int? = none }

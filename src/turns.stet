@@ -47,9 +47,23 @@ pub fn read<R>(kind: Kind, f: fn() -> R fails error.Error) -> R {
     else fail error.unavailable("Too many long reads are waiting.", code: "busy")
 }
 
-// Unlike a `query` route, this only takes a connection once it has its turn.
-pub inline fn snapshot<R>(kind: Kind, f: fn(edit Tx) -> R fails error.Error) -> R {
-  read(kind, () => db.snapshot(f))
+// Adds a route whose handler sends several statements, which all see the database at one moment.
+// Unlike a `query` route, it only takes a connection once it has its turn.
+pub inline fn add_snapshot<W: Caller<Text>, A: Copy + record of Input, R: Reply>(
+  edit router: http.Router<Text>,
+  route: verbs.Route<http.Reads, Text, W, A, R>,
+  kind: Kind,
+  handler: exposed fn(
+    W,
+    edit Tx,
+    ..A,
+  ) -> R fails error.Error allowing serving.Traceless and marks.InRead,
+) {
+  from handler
+
+  add_read(edit router, route, (caller, ..inputs) => {
+    read(kind, () => db.snapshot(tx => handler(caller, edit tx, ..inputs)))
+  })
 }
 
 // ## Payments
