@@ -57,8 +57,6 @@ pub fn visible_ponds(member: Member) -> sql.Rows<Ponds> {
   }
 }
 
-pub fn ponds_to_run(_: Crew) -> sql.Rows<Ponds> { Ponds.rows().read_only() }
-
 pub fn ponds_to_manage(_: Farmer) -> sql.Writable<Ponds, sql.Everyone> { Ponds.rows() }
 
 // ## Prices

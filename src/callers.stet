@@ -37,6 +37,8 @@ pub Farmer is verbs.Caller<Text> {
   }
 }
 
+pub fn Farmer.member(self) -> Member { Member { person: @person } }
+
 pub fn Farmer.reader(self) -> Reader { Reader { person: @person } }
 
 // Anyone with an account.

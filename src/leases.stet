@@ -15,6 +15,7 @@ import ./accounts
 import ./amounts { Percent, UnitPrice }
 import ./calendar { Day }
 import ./callers { Farmer, Reader }
+import ./ponds
 import ./turns
 
 pub fn add_routes(edit router: http.Router<Text>) {
@@ -81,11 +82,7 @@ fn check_details(edit tx: Tx, farmer: Farmer, details: Details) {
     fail error.with_field(error.bad_request("is before the first day"), "last_day")
   }
 
-  ponds = access.ponds_to_manage(farmer)
-  if tx.one<Int>("select id from {ponds} where id = {details.pond_id}") is none {
-    fail error.with_field(error.bad_request("isn't a pond"), "pond_id")
-  }
-
+  ponds.check_is_pond(edit tx, farmer.member(), details.pond_id)
   accounts.check_is_landowner(edit tx, farmer.reader(), details.landowner_id)
 }
 

@@ -71,26 +71,25 @@ fn show_load(reader: Reader, edit tx: Tx, id: Int) -> Load {
 
 fn add_load(office: Office, edit tx: Tx, ticket: Ticket) -> Created<Load> {
   check_ticket(edit tx, office, ticket)
-  (pounds, revenue) = (sharing.total_pounds(ticket.grades), sharing.total_revenue(ticket.grades))
   id = row.required(tx.execute_one<Int>("""
     insert into {access.loads(office)} (day, buyer, pounds, revenue)
-    values ({ticket.day}, {ticket.buyer}, {pounds}, {revenue}) returning id
+    values ({ticket.day}, {ticket.buyer}, {ticket.pounds()}, {ticket.revenue()}) returning id
     """))
-  save_details(edit tx, office, id, ticket, sharing.share_out(pounds, revenue, ticket.parts()))
+  save_details(edit tx, office, id, ticket)
   Created(show_load(office.reader(), edit tx, id))
 }
 
 fn replace_load(office: Office, edit tx: Tx, id: Int, ticket: Ticket) -> Load {
   check_ticket(edit tx, office, ticket)
-  (pounds, revenue) = (sharing.total_pounds(ticket.grades), sharing.total_revenue(ticket.grades))
   tx.must_change("""
     update {access.loads(office)}
-    set day = {ticket.day}, buyer = {ticket.buyer}, pounds = {pounds}, revenue = {revenue}
+    set day = {ticket.day}, buyer = {ticket.buyer}, pounds = {ticket.pounds()},
+      revenue = {ticket.revenue()}
     where id = {id}
     """)
   tx.execute("delete from {access.load_lines(office)} where load_id = {id}")
   tx.execute("delete from {access.shares(office)} where load_id = {id}")
-  save_details(edit tx, office, id, ticket, sharing.share_out(pounds, revenue, ticket.parts()))
+  save_details(edit tx, office, id, ticket)
   show_load(office.reader(), edit tx, id)
 }
 
@@ -99,8 +98,15 @@ fn remove_load(office: Office, edit tx: Tx, id: Int) {
   tx.must_change("delete from {access.loads(office)} where id = {id}")
 }
 
-// In a fixed order, so that who gets an odd cent doesn't depend on how the ticket was typed.
-fn Ticket.parts(self) -> List<Part> { @runs.sorted_by(part => part.run_id) }
+fn Ticket.pounds(self) -> Pounds { sharing.total_pounds(@grades) }
+
+fn Ticket.revenue(self) -> Usd { sharing.total_revenue(@grades) }
+
+// The runs are put in order, so that who gets an odd cent doesn't depend on how the ticket was
+// typed.
+fn Ticket.shares(self) -> List<Share> {
+  sharing.share_out(@pounds(), @revenue(), @runs.sorted_by(part => part.run_id))
+}
 
 fn check_ticket(edit tx: Tx, office: Office, ticket: Ticket) {
   calendar.check_has_come(ticket.day)
@@ -115,10 +121,13 @@ fn check_ticket(edit tx: Tx, office: Office, ticket: Ticket) {
   }
 }
 
-fn save_details(edit tx: Tx, office: Office, load_id: Int, ticket: Ticket, shares: [Share]) {
+fn save_details(edit tx: Tx, office: Office, load_id: Int, ticket: Ticket) {
   _ = tx.insert_all(
     access.load_lines(office),
     ticket.grades.map(line => SavedLine { load_id, line }),
   )
-  _ = tx.insert_all(access.shares(office), shares.map(share => SavedShare { load_id, share }))
+  _ = tx.insert_all(
+    access.shares(office),
+    ticket.shares().map(share => SavedShare { load_id, share }),
+  )
 }

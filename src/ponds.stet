@@ -19,7 +19,7 @@ pub fn add_routes(edit router: http.Router<Text>) {
   router.change("PATCH /ponds/:id", change_pond)
 }
 
-// A pond has one run a day, so this also limits how much a report has to read.
+// A pond has one run a day for each boat, so this also limits how much a report has to read.
 const max_ponds = 500
 
 type PondName = Text where 1 <= it.char_count() <= 100 and not it.is_blank()
@@ -59,4 +59,11 @@ fn change_pond(farmer: Farmer, edit tx: Tx, id: Int, patch: http.Patch<Details>)
 
 fn check_landowner(edit tx: Tx, farmer: Farmer, details: Details) {
   if details.landowner_id is some(id) { accounts.check_is_landowner(edit tx, farmer.reader(), id) }
+}
+
+// Refuses a request whose `pond_id` field isn't a pond's.
+pub fn check_is_pond(edit tx: Tx, member: Member, id: Int) {
+  if tx.one<Int>("select id from {access.visible_ponds(member)} where id = {id}") is none {
+    fail error.with_field(error.bad_request("isn't a pond"), "pond_id")
+  }
 }

@@ -13,6 +13,7 @@ import ./access { Runs }
 import ./amounts { Boat, Fahrenheit, Quantity, Sacks, Traps }
 import ./calendar { Day }
 import ./callers { Crew, Member }
+import ./ponds
 import ./prices { Item }
 import ./turns
 
@@ -50,7 +51,7 @@ data Filter is http.Query {
   unsold: Bool = false,  // only the runs that have sacks left to sell
 }
 
-fn visible_runs(member: Member) -> sql.Rows<Run> {
+fn runs_with_sacks_sold(member: Member) -> sql.Rows<Run> {
   """
     select run.*, (
       select coalesce(sum(sacks), 0) from {access.sold_sacks(member)} sold where run_id = run.id
@@ -60,7 +61,7 @@ fn visible_runs(member: Member) -> sql.Rows<Run> {
 }
 
 fn list_runs(member: Member, filter: Filter, paging: owned.Wanted<100>) -> Page<Run> {
-  var runs = visible_runs(member)
+  var runs = runs_with_sacks_sold(member)
   if filter.pond_id is some(pond_id) { runs = runs.where("pond_id = {pond_id}") }
   if filter.from is some(from) { runs = runs.where("day >= {from}") }
   if filter.to is some(to) { runs = runs.where("day <= {to}") }
@@ -99,12 +100,12 @@ fn correct_run(crew: Crew, edit tx: Tx, id: Int, patch: http.Patch<Entry>) -> Ru
   entry = patch.applied_to(run.entry)
   check_entry(edit tx, crew, entry)
   tx.save(access.runs_to_correct(crew), run, Editable { id, entry })
-  row.required(tx.find<Run>(visible_runs(crew.member()), id))
+  row.required(tx.find<Run>(runs_with_sacks_sold(crew.member()), id))
 }
 
 fn remove_run(crew: Crew, edit tx: Tx, id: Int) {
   run = find_to_correct(edit tx, crew, id)
-  if error.found(tx.find<Run>(visible_runs(crew.member()), id)).sacks_sold > 0 {
+  if error.found(tx.find<Run>(runs_with_sacks_sold(crew.member()), id)).sacks_sold > 0 {
     fail error.conflict("Some of that run's sacks are in a load.", code: "already_sold")
   }
 
@@ -112,16 +113,14 @@ fn remove_run(crew: Crew, edit tx: Tx, id: Int) {
 }
 
 fn find_to_correct(edit tx: Tx, crew: Crew, id: Int) -> Editable {
-  _ = error.found(tx.find<Run>(visible_runs(crew.member()), id))
+  _ = error.found(tx.find<Run>(runs_with_sacks_sold(crew.member()), id))
   tx.find<Editable>(access.runs_to_correct(crew), id)
     else fail error.forbidden("A hand can only correct their own run, before any of it is sold.")
 }
 
 fn check_entry(edit tx: Tx, crew: Crew, entry: Entry) {
   calendar.check_has_come(entry.day)
-  if tx.one<Int>("select id from {access.ponds_to_run(crew)} where id = {entry.pond_id}") is none {
-    fail error.with_field(error.bad_request("isn't a pond"), "pond_id")
-  }
+  ponds.check_is_pond(edit tx, crew.member(), entry.pond_id)
 
   // A run with a missing price would look cheaper than it was. This also catches a misspelled bait.
   priced = tx.all<Text>("""

@@ -12,8 +12,9 @@ import server/verbs { Caller, Verbs }
 
 const longest_wait = 1m
 
-// This includes that wait. Two seasons of 500 runs a day take about 15 seconds. A route that has
-// its own limit also waits apart from the server's short requests, and so can't hold them up.
+// This includes that wait. The slowest read is the season report, which also reads the last season,
+// and takes about 15 seconds at 500 runs a day. A route that has its own limit also waits apart
+// from the server's short requests, and so can't hold them up.
 pub const time_limit = 2m
 
 // ## Reads
