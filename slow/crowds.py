@@ -1,5 +1,5 @@
 #!/usr/bin/env python3
-"""Has hands log runs on a farm of 2,500 runs a day, while crowds of reads and then of checks keep
+"""Has hands log runs on a farm of 2,500 runs a day, while crowds of reads and then of payments keep
 the built server busy. It takes about seven minutes, and needs psql, the built server in PROGRAM, a
 free port in PORT and an empty database in DATABASE_URL."""
 import itertools
@@ -7,12 +7,12 @@ import os
 import sys
 import time
 import uuid
-from collections import Counter, namedtuple
+from collections import Counter
 from concurrent.futures import ThreadPoolExecutor
 
 sys.dont_write_bytecode = True
 sys.path.insert(0, os.path.join(os.path.dirname(__file__), "..", "test"))
-from farm import ADMIN_TOKEN, add_account, call, fill, get, server
+from farm import ANY_STATUS, add_account, call, fill, get, server, usual_run
 
 # Accounts 2 to 51 have two each of ponds 401 to 500, which are rested in the second season.
 FILL = """
@@ -26,14 +26,7 @@ insert into run (pond_id, day, boat, traps, sacks, bait, bait_pounds, fuel_gallo
 analyze;
 """
 
-Answer = namedtuple("Answer", "status reply seconds")
-Landowner = namedtuple("Landowner", "id token")
 boats_to_log = itertools.product(range(1, 21), range(1, 501))
-
-
-def timed(method, path, body=None, token=ADMIN_TOKEN, key=None):
-    start = time.monotonic()
-    return Answer(*call(method, path, body, range(600), token, key), time.monotonic() - start)
 
 
 def tell(what, answers):
@@ -47,10 +40,7 @@ def was_busy(answer):
 
 def log_run(hand, key=None):
     boat, pond_id = next(boats_to_log)
-    return timed("POST", "/runs", {
-        "pond_id": pond_id, "day": "2026-09-01", "boat": boat, "traps": 400, "sacks": 4,
-        "bait": "shad", "bait_pounds": 92, "fuel_gallons": 6, "labor_hours": 2,
-    }, hand, key)
+    return call("POST", "/runs", usual_run(pond_id, "2026-09-01", boat), ANY_STATUS, hand.token, key)
 
 
 def hands_log_runs():
@@ -71,7 +61,7 @@ def read_in_a_crowd(path):
     assert all(page["items"] for page in alone.values())
     readers = landowners * 20
     with ThreadPoolExecutor(len(readers)) as pool:
-        pending = pool.map(lambda token: timed("GET", path, token=token), readers)
+        pending = pool.map(lambda token: call("GET", path, expect=ANY_STATUS, token=token), readers)
         hands_log_runs()
         answers = list(pending)
     tell(f"GET {path}", answers)
@@ -79,32 +69,30 @@ def read_in_a_crowd(path):
         assert answer.reply == alone[token] or was_busy(answer), answer
 
 
-def add_landowner(pond_ids):
-    """They lease these ponds for both seasons, and are owed $6,000. Returns their id and token."""
-    id, token = add_account("landowner")
+def lease_out(landowner, pond_ids):
+    """Gives them these ponds, with a lease for both seasons, so that they're owed $6,000."""
     for pond_id in pond_ids:
-        call("PATCH", f"/ponds/{pond_id}", {"landowner_id": id})
+        call("PATCH", f"/ponds/{pond_id}", {"landowner_id": landowner.id})
         call("POST", "/leases", {
-            "pond_id": pond_id, "landowner_id": id, "first_day": "2024-09-01", "last_day": "2026-08-31", "percent": 20,
+            "pond_id": pond_id, "landowner_id": landowner.id, "first_day": "2024-09-01", "last_day": "2026-08-31", "percent": 20,
         })
     [run] = get(f"/runs?pond_id={pond_ids[0]}&to=2026-08-31&limit=1")["items"]
     call("POST", "/loads", {
         "day": "2026-08-31", "buyer": "Guidry", "runs": [{"run_id": run["id"], "sacks": 4}],
         "grades": [{"grade": "large", "pounds": 10_000, "price": 3}],
     })
-    return Landowner(id, token)
 
 
 def pay(landowner, key=None):
-    return timed("POST", "/payments", {"landowner_id": landowner.id, "day": "2026-08-31", "amount": 1}, key=key)
+    return call("POST", "/payments", {"landowner_id": landowner.id, "day": "2026-08-31", "amount": 1}, ANY_STATUS, key=key)
 
 
 def balance(landowner):
     return get("/reports/rent?as_of=2026-08-31", landowner.token)["landowners"][0]["balance"]
 
 
-def pay_amid_other_checks(ann, bo):
-    """Bo is paid every second, from before her check is entered until it's answered."""
+def pay_amid_other_payments(ann, bo):
+    """Bo is paid every second, from before her payment is entered until it's answered."""
     with ThreadPoolExecutor(130) as pool:
         his = [pool.submit(pay, bo)]
         time.sleep(0.5)
@@ -114,12 +102,12 @@ def pay_amid_other_checks(ann, bo):
             his.append(pool.submit(pay, bo))
             time.sleep(0.5)
     tell("POST /payments", [hers.result()])
-    assert all(check.result().status == 201 for check in [hers, *his]), hers.result()
+    assert all(payment.result().status == 201 for payment in [hers, *his]), hers.result()
     assert (balance(ann), balance(bo)) == (5_999, 6_000 - len(his))
 
 
 def pay_amid(ann, what, write):
-    """Another write is made five times a second, until her check is answered."""
+    """Another write is made five times a second, until her payment is answered."""
     others = []
     with ThreadPoolExecutor(1) as pool:
         hers = pool.submit(pay, ann, key=str(uuid.uuid4()))
@@ -144,15 +132,17 @@ def pay_in_a_crowd(ann):
 
 
 with server():
-    landowners = [add_account("landowner")[1] for _ in range(50)]
-    hands = [add_account("hand")[1] for _ in range(6)]
+    landowners = [add_account("landowner").token for _ in range(50)]
+    hands = [add_account("hand") for _ in range(6)]
     fill(FILL)
     read_in_a_crowd("/reports/runs")
     read_in_a_crowd("/runs")
 
-    ann, bo = add_landowner(range(1, 226)), add_landowner([226])
-    pay_amid_other_checks(ann, bo)
+    ann, bo = add_account("landowner"), add_account("landowner")
+    lease_out(ann, range(1, 226))
+    lease_out(bo, [226])
+    pay_amid_other_payments(ann, bo)
     pay_in_a_crowd(ann)
     pay_amid(ann, "POST /runs with a key", lambda: log_run(hands[0], key=str(uuid.uuid4())))
     mistakes = [pay(bo).reply["id"] for _ in range(600)]
-    pay_amid(ann, "DELETE /payments", lambda: timed("DELETE", f"/payments/{mistakes.pop()}"))
+    pay_amid(ann, "DELETE /payments", lambda: call("DELETE", f"/payments/{mistakes.pop()}"))

@@ -10,7 +10,7 @@ from concurrent.futures import ThreadPoolExecutor
 
 sys.dont_write_bytecode = True
 sys.path.insert(0, os.path.join(os.path.dirname(__file__), "..", "test"))
-from farm import ADMIN_TOKEN, call, fill, get, server
+from farm import add_account, call, fill, get, server, usual_run
 
 # Each day's runs go into one load, except the last three days', which are unsold.
 FILL = """
@@ -47,101 +47,93 @@ analyze lease;
 """
 
 
-def timed(method, path, body=None, expect=(200, 201, 204), token=ADMIN_TOKEN):
-    start = time.monotonic()
-    reply = call(method, path, body, expect, token)[1]
-    print(f"{time.monotonic() - start:6.2f} s  {method} {path}", flush=True)
-    return reply
+def show(method, path, *args, **options):
+    """Makes a call, prints how long it took, and returns the reply."""
+    answer = call(method, path, *args, **options)
+    print(f"{answer.seconds:6.2f} s  {method} {path}", flush=True)
+    return answer.reply
 
 
-with server() as process:
+with server():
     fill(FILL)
-    assert timed("POST", "/ponds", {"name": "One more"}, [409])["code"] == "too_many_ponds"
+    assert show("POST", "/ponds", {"name": "One more"}, [409])["code"] == "too_many_ponds"
 
-    unsold = timed("GET", "/runs?unsold=true&limit=100")["items"]
+    unsold = show("GET", "/runs?unsold=true&limit=100")["items"]
     assert len(unsold) == 100
-    assert len(timed("GET", "/reports/runs?limit=100")["items"]) == 100
-    assert timed("DELETE", "/prices/fuel/2025-08-31") is None
-    assert timed("GET", "/runs?unsold=true&to=2026-08-28")["items"] == []
+    assert len(show("GET", "/reports/runs?limit=100")["items"]) == 100
+    assert show("DELETE", "/prices/fuel/2025-08-31") is None
+    assert show("GET", "/runs?unsold=true&to=2026-08-28")["items"] == []
 
     # The 1,500 unsold runs go into one load, which has the most of every grade at the top price.
     grades = ["jumbo", "large", "medium", "peeler", "field_run"]
-    load = timed("POST", "/loads", {
+    load = show("POST", "/loads", {
         "day": "2026-08-31", "buyer": "Guidry",
         "grades": [{"grade": grade, "pounds": 100_000, "price": 1_000} for grade in grades],
         "runs": [{"run_id": run_id, "sacks": 4} for run_id in range(363_501, 365_001)],
     })
     assert sum(share["pounds"] for share in load["runs"]) == 500_000
 
-    total = timed("GET", "/reports/season?as_of=2026-08-31")["total"]
+    total = show("GET", "/reports/season?as_of=2026-08-31")["total"]
     assert total["last_season_whole"]["totals"]["margin"] == 500 * 365 * 180
     assert total["this_season"]["totals"]["pounds"] == 362 * 70_000 + 500_000
 
-    ponds = timed("GET", "/reports/ponds?as_of=2026-08-31")["ponds"]
+    ponds = show("GET", "/reports/ponds?as_of=2026-08-31")["ponds"]
     assert [pond["best_interval_days"] for pond in ponds] == [1] * 500
 
-    groups = timed("GET", "/reports/groups?as_of=2026-08-31")["groups"]
+    groups = show("GET", "/reports/groups?as_of=2026-08-31")["groups"]
     assert sum(group["totals"]["runs"] for group in groups) == 500 * 365
 
     # Sixteen people open the season's report at once. All get it, and a run is logged meanwhile.
-    ids = [call("POST", "/accounts", {"name": "Office", "role": "office"})[1]["id"] for _ in range(16)]
-    tokens = [call("POST", f"/accounts/{id}/token")[1]["token"] for id in ids]
+    tokens = [add_account("office").token for _ in range(16)]
     with ThreadPoolExecutor(len(tokens)) as pool:
         reports = [pool.submit(get, "/reports/season?as_of=2026-08-31", token) for token in tokens]
         time.sleep(2)
-        timed("POST", "/runs", {
-            "pond_id": 1, "day": "2026-09-01", "traps": 400, "sacks": 4,
-            "bait": "shad", "bait_pounds": 92, "fuel_gallons": 6, "labor_hours": 2,
-        })
+        show("POST", "/runs", usual_run(1, "2026-09-01"))
         assert not any(report.done() for report in reports)
         assert all(report.result()["total"] == total for report in reports)
 
     # A report holds one pond's runs at a time, and these five have as many as a pond can.
     fill(MORE_BOATS)
     season_runs = (500 + 5 * 19) * 365
-    total = timed("GET", "/reports/season?as_of=2026-08-31")["total"]
+    total = show("GET", "/reports/season?as_of=2026-08-31")["total"]
     assert total["this_season"]["totals"]["runs"] == total["last_season_whole"]["totals"]["runs"] == season_runs
 
-    ponds = timed("GET", "/reports/ponds?as_of=2026-08-31")["ponds"]
+    ponds = show("GET", "/reports/ponds?as_of=2026-08-31")["ponds"]
     assert [pond["recent"]["totals"]["runs"] for pond in ponds].count(20 * 30) == 5
     assert [[interval["runs"] for interval in pond["intervals"]] for pond in ponds] == [[30]] * 500
 
-    groups = timed("GET", "/reports/groups?as_of=2026-08-31")["groups"]
+    groups = show("GET", "/reports/groups?as_of=2026-08-31")["groups"]
     assert sum(group["totals"]["runs"] for group in groups) == season_runs
 
-    landowner_id = call("POST", "/accounts", {"name": "Ann", "role": "landowner"})[1]["id"]
+    ann = add_account("landowner")
     fill(LEASES)
-    assert len(timed("GET", "/leases?limit=100")["items"]) == 100
-    assert len(timed("GET", "/reports/runs?limit=100")["items"]) == 100
-    total = timed("GET", "/reports/season?as_of=2026-08-31")["total"]
-    [statement] = timed("GET", "/reports/rent?as_of=2026-08-31")["landowners"]
+    assert len(show("GET", "/leases?limit=100")["items"]) == 100
+    assert len(show("GET", "/reports/runs?limit=100")["items"]) == 100
+    total = show("GET", "/reports/season?as_of=2026-08-31")["total"]
+    [statement] = show("GET", "/reports/rent?as_of=2026-08-31")["landowners"]
     assert len(statement["ponds"]) == 500
     assert statement["brought_forward"] == total["last_season_whole"]["totals"]["rent"] == 500 * 365 * 35
     assert statement["rent"] == total["this_season"]["totals"]["rent"]
 
-    # A check reads all of its landowner's runs. Of four at once for the whole balance, one is
+    # A payment reads all of its landowner's runs. Of four at once for the whole balance, one is
     # accepted, though runs are being logged meanwhile.
-    check = {"landowner_id": landowner_id, "day": "2026-09-01", "amount": statement["balance"]}
-    assert timed("POST", "/payments", {**check, "amount": check["amount"] + 1}, [409])["code"] == "more_than_owed"
+    payment = {"landowner_id": ann.id, "day": "2026-09-01", "amount": statement["balance"]}
+    assert show("POST", "/payments", {**payment, "amount": payment["amount"] + 1}, [409])["code"] == "more_than_owed"
     with ThreadPoolExecutor(4) as pool:
-        checks = [pool.submit(timed, "POST", "/payments", check, [201, 409]) for _ in range(4)]
+        payments = [pool.submit(show, "POST", "/payments", payment, [201, 409]) for _ in range(4)]
         for pond_id in range(2, 7):
             time.sleep(1)
-            timed("POST", "/runs", {
-                "pond_id": pond_id, "day": "2026-09-01", "traps": 400, "sacks": 4,
-                "bait": "shad", "bait_pounds": 92, "fuel_gallons": 6, "labor_hours": 2,
-            })
-        assert sorted(reply.result().get("code", "accepted") for reply in checks) == ["accepted"] + ["more_than_owed"] * 3
+            show("POST", "/runs", usual_run(pond_id, "2026-09-01"))
+        assert sorted(reply.result().get("code", "accepted") for reply in payments) == ["accepted"] + ["more_than_owed"] * 3
 
     # With no ponds, a landowner's list may look at every share. With 499, each load has the most to add up.
-    token = call("POST", f"/accounts/{landowner_id}/token")[1]["token"]
-    assert timed("GET", "/loads?limit=100", token=token)["items"] == []
-    fill(f"update pond set landowner_id = {landowner_id} where id < 500; analyze pond;")
+    assert show("GET", "/loads?limit=100", token=ann.token)["items"] == []
+    fill(f"update pond set landowner_id = {ann.id} where id < 500; analyze pond;")
     for query in ["", "&pond_id=1"]:
-        page = timed("GET", f"/loads?limit=100{query}", token=token)["items"]
+        page = show("GET", f"/loads?limit=100{query}", token=ann.token)["items"]
         assert [heading["pounds"] for heading in page[1:]] == [499 * 140] * 99
-    assert timed("GET", "/loads?pond_id=500", token=token)["items"] == []
-    assert len(timed("GET", "/loads?limit=100&pond_id=1")["items"]) == 100
-    part = timed("GET", f"/loads/{load['id']}", token=token)
+    assert show("GET", "/loads?pond_id=500", token=ann.token)["items"] == []
+    assert len(show("GET", "/loads?limit=100&pond_id=1")["items"]) == 100
+    part = show("GET", f"/loads/{load['id']}", token=ann.token)
     assert len(part["runs"]) == 1_497
     assert part["pounds"] == sum(line["pounds"] for line in part["grades"]) == sum(share["pounds"] for share in part["runs"])

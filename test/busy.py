@@ -11,7 +11,7 @@ from concurrent.futures import ThreadPoolExecutor
 from pathlib import Path
 
 sys.dont_write_bytecode = True
-from farm import ADMIN_TOKEN, PORT, add_account, call, server
+from farm import ADMIN_TOKEN, PORT, add_account, call, server, usual_run
 
 LONG_READS = ["/reports/ponds", "/reports/season", "/reports/groups", "/reports/rent", "/runs?unsold=true", "/loads?pond_id=1"]
 # These are found in the source, so that a route that's added later is tried too.
@@ -57,20 +57,14 @@ def stalled(reads, tables="share"):
         assert all(reply.result()[0] == 200 for reply in replies)
 
 
-def add_person(role):
-    return add_account(role)[1]
-
-
 def write_promptly(method, path, body, token=ADMIN_TOKEN):
-    start = time.monotonic()
-    call(method, path, body, token=token)
-    assert time.monotonic() - start < 2, f"{method} {path} was kept waiting"
+    assert call(method, path, body, token=token).seconds < 2, f"{method} {path} was kept waiting"
 
 
 with server():
-    offices = [add_person("office") for _ in range(CONNECTIONS)]
-    landowner = add_person("landowner")
-    lessor = call("POST", "/accounts", {"name": "Ann", "role": "landowner"})[1]["id"]
+    offices = [add_account("office").token for _ in range(CONNECTIONS)]
+    landowner = add_account("landowner").token
+    lessor = add_account("landowner").id
     call("POST", "/ponds", {"name": "North", "landowner_id": lessor})
     call("POST", "/leases", {"pond_id": 1, "landowner_id": lessor, "first_day": "2026-03-01", "last_day": "2026-03-31"})
 
@@ -81,7 +75,7 @@ with server():
             call("GET", "/ponds", token=landowner)
 
     # A landowner's list of loads is such a read too, and the office's whole list doesn't wait for it.
-    with stalled([("/loads", add_person("landowner")) for _ in range(CONNECTIONS)]):
+    with stalled([("/loads", add_account("landowner").token) for _ in range(CONNECTIONS)]):
         call("PUT", "/prices/fuel/2026-01-01", {"price": 3})
         call("GET", "/loads", token=offices[0])
 
@@ -93,15 +87,12 @@ with server():
     # locked, so adding an account stands in for logging one.
     for item in ["shad", "labor"]:
         call("PUT", f"/prices/{item}/2026-01-01", {"price": 1})
-    call("POST", "/runs", {
-        "pond_id": 1, "day": "2026-03-10", "traps": 400, "sacks": 4,
-        "bait": "shad", "bait_pounds": 80, "fuel_gallons": 6, "labor_hours": 2,
-    })
+    call("POST", "/runs", usual_run(1, "2026-03-10"))
     call("POST", "/loads", {
         "day": "2026-03-10", "buyer": "Guidry", "runs": [{"run_id": 1, "sacks": 4}],
         "grades": [{"grade": "large", "pounds": 140, "price": 3}],
     })
-    farmers = [add_person("farmer") for _ in range(CONNECTIONS)]
+    farmers = [add_account("farmer").token for _ in range(CONNECTIONS)]
     reads = [path for path in sorted({*EVERY_READ, *LONG_READS}) if path != "/accounts"]
     assert {"/runs", "/reports/runs", "/loads/1"} < set(reads)
     for paths in [[path] for path in reads] + [reads * 4]:
@@ -113,7 +104,7 @@ with server():
         write_promptly("PUT", "/prices/fuel/2026-01-01", {"price": 3})
 
     # A hand can still look up the ponds and the baits while others wait for runs, loads and reports.
-    hand = add_person("hand")
+    hand = add_account("hand").token
     with stalled([(path, token) for path in ["/runs", "/reports/runs", *LONG_READS] for token in offices]):
         for path in ["/ponds", "/baits"]:
             call("GET", path, token=hand)

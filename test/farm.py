@@ -1,15 +1,20 @@
-"""Starts the built server and calls it, for the scripts beside this file."""
+"""Starts the built server and calls it, for the scripts in test/ and slow/."""
 import contextlib
 import http.client
 import json
 import os
 import subprocess
 import time
+from collections import namedtuple
 from decimal import Decimal
 from urllib.parse import quote
 
 ADMIN_TOKEN = "the-admin-token-for-scripts"
 PORT = int(os.environ["PORT"])
+ANY_STATUS = range(600)
+
+Answer = namedtuple("Answer", "status reply seconds")
+Account = namedtuple("Account", "id role token")
 
 
 def as_json(value):
@@ -17,7 +22,8 @@ def as_json(value):
 
 
 def call(method, path, body=None, expect=(200, 201, 204), token=ADMIN_TOKEN, key=None, port=PORT):
-    """Returns the status and the reply, with its numbers exact."""
+    """Returns an Answer, whose reply has its numbers exact."""
+    start = time.monotonic()
     connection = http.client.HTTPConnection("127.0.0.1", port, timeout=130)
     headers = {"authorization": f"Bearer {token}", "content-type": "application/json"}
     if key:
@@ -28,11 +34,11 @@ def call(method, path, body=None, expect=(200, 201, 204), token=ADMIN_TOKEN, key
         response = connection.getresponse()
         reply = response.read()
     assert response.status in expect, (method, path, response.status, reply[:300])
-    return response.status, json.loads(reply, parse_float=Decimal) if reply else None
+    return Answer(response.status, json.loads(reply, parse_float=Decimal) if reply else None, time.monotonic() - start)
 
 
 def get(path, token=ADMIN_TOKEN):
-    return call("GET", path, token=token)[1]
+    return call("GET", path, token=token).reply
 
 
 def get_all(path, token=ADMIN_TOKEN):
@@ -47,9 +53,16 @@ def get_all(path, token=ADMIN_TOKEN):
 
 
 def add_account(role):
-    """Returns its id and its token."""
-    id = call("POST", "/accounts", {"name": role, "role": role})[1]["id"]
-    return id, call("POST", f"/accounts/{id}/token")[1]["token"]
+    id = call("POST", "/accounts", {"name": role, "role": role}).reply["id"]
+    return Account(id, role, call("POST", f"/accounts/{id}/token").reply["token"])
+
+
+def usual_run(pond_id, day, boat=1):
+    """The body of a run that lands 4 sacks."""
+    return {
+        "pond_id": pond_id, "day": day, "boat": boat, "traps": 400, "sacks": 4,
+        "bait": "shad", "bait_pounds": 92, "fuel_gallons": 6, "labor_hours": 2,
+    }
 
 
 def fill(statements):

@@ -5,14 +5,14 @@ the proved functions."""
 import math
 import random
 import sys
-from collections import Counter, defaultdict, namedtuple
+from collections import Counter, defaultdict
 from concurrent.futures import ThreadPoolExecutor
 from datetime import date, timedelta
 from decimal import Decimal
 from fractions import Fraction
 
 sys.dont_write_bytecode = True
-from farm import call, get, get_all, server
+from farm import add_account, call, get, get_all, server
 
 VERDICTS = ["worth_running", "too_few_runs", "not_paying"]
 DIMENSIONS = ["pond", "bait", "water", "days"]
@@ -20,7 +20,6 @@ GRADES = ["jumbo", "large", "medium", "peeler", "field_run"]
 BOATS = [1, 2, 20]
 # Every lease has either long ended or lasts until this day, so it doesn't matter what today is.
 FOR_GOOD = date(2999, 12, 31)
-Person = namedtuple("Person", "id role token")
 
 rng = random.Random(2027)
 ponds, prices, runs, loads, leases, payments = {}, {}, {}, {}, {}, {}
@@ -56,17 +55,12 @@ def sacks_left():
     return left
 
 
-def add_person(role):
-    id = call("POST", "/accounts", {"name": role, "role": role})[1]["id"]
-    return Person(id, role, call("POST", f"/accounts/{id}/token")[1]["token"])
-
-
 def someone(*roles):
     return rng.choice([person for person in people if person.role in roles])
 
 
 def send(person, method, path, body, status):
-    return call(method, path, body, [status], person.token)[1]
+    return call(method, path, body, [status], person.token).reply
 
 
 def set_prices(day):
@@ -275,7 +269,7 @@ def pay(landowner_id, amount):
     """Returns the status."""
     day = rng.choice([date(2025, 8, 22), date(2026, 8, 22)]) + timedelta(rng.randint(0, 20))
     payment = {"landowner_id": landowner_id, "day": day, "amount": amount}
-    status, reply = call("POST", "/payments", payment, [201, 409], someone("farmer", "office").token)
+    status, reply, _ = call("POST", "/payments", payment, [201, 409], someone("farmer", "office").token)
     if status == 201:
         payments[reply["id"]] = payment
     else:
@@ -294,10 +288,10 @@ def pay_landowners():
             assert pay(id, owed(id) + cent) == 409
             # There's enough for just three of these twelve.
             with ThreadPoolExecutor(12) as pool:
-                checks = [{"landowner_id": id, "day": date(2026, 9, 1), "amount": rounded(owed(id) * 3 / 10, 2)}] * 12
-                replies = list(pool.map(lambda check: call("POST", "/payments", check, [201, 409]), checks))
-            assert sorted(status for status, _ in replies) == [201] * 3 + [409] * 9, replies
-            payments.update(sorted((reply["id"], checks[0]) for status, reply in replies if status == 201))
+                payment = {"landowner_id": id, "day": date(2026, 9, 1), "amount": rounded(owed(id) * 3 / 10, 2)}
+                answers = list(pool.map(lambda _: call("POST", "/payments", payment, [201, 409]), range(12)))
+            assert sorted(answer.status for answer in answers) == [201] * 3 + [409] * 9, answers
+            payments.update(sorted((answer.reply["id"], payment) for answer in answers if answer.status == 201))
             for _ in range(4):
                 assert pay(id, rounded(owed(id) / 3, 2)) == 201
             assert pay(id, owed(id)) == 201
@@ -598,10 +592,10 @@ def check_everything():
 
 
 with server():
-    people = [add_person(role) for role in ["farmer", "office", "hand", "hand", "landowner", "landowner"]]
+    people = [add_account(role) for role in ["farmer", "office", "hand", "hand", "landowner", "landowner"]]
     for n, owner in enumerate([None, people[4].id, people[5].id, people[4].id, None]):
         pond = {"name": f"Pond {n}", "landowner_id": owner}
-        ponds[call("POST", "/ponds", pond)[1]["id"]] = pond
+        ponds[call("POST", "/ponds", pond).reply["id"]] = pond
     set_prices(date(2025, 1, 1))
     # These stretches cross the start of a season, where mistakes are likeliest.
     log_runs(date(2025, 8, 1))
