@@ -38,21 +38,18 @@ def season(day):
     return day.year + (day.month >= 9)
 
 
-def sold(run_id):
-    return sum(part["sacks"] for load in loads.values() for part in load["runs"] if part["run_id"] == run_id)
-
-
-def unsold(run_id):
-    return runs[run_id]["sacks"] - sold(run_id)
-
-
 def sacks_left():
-    """What `unsold` says of every run, in one pass over the loads."""
+    """Each run's unsold sacks, by its id."""
     left = {run_id: run["sacks"] for run_id, run in runs.items()}
     for load in loads.values():
         for part in load["runs"]:
             left[part["run_id"]] -= part["sacks"]
     return left
+
+
+def untouched_runs():
+    """The ids of those that have had none of their sacks sold."""
+    return [run_id for run_id, sacks in sacks_left().items() if sacks == runs[run_id]["sacks"]]
 
 
 def someone(*roles):
@@ -104,12 +101,12 @@ def draw_load(parts):
 
 def sell_until(runs_left):
     for _ in range(400):
-        left = [run_id for run_id, sacks in sacks_left().items() if sacks]
+        left = {run_id: sacks for run_id, sacks in sacks_left().items() if sacks}
         if len(left) < runs_left:
             return
         load = draw_load([
-            {"run_id": run_id, "sacks": rng.choice([1, unsold(run_id), unsold(run_id)])}
-            for run_id in rng.sample(left, rng.randint(1, 7))
+            {"run_id": run_id, "sacks": rng.choice([1, left[run_id], left[run_id]])}
+            for run_id in rng.sample(list(left), rng.randint(1, 7))
         ])
         loads[send(someone("office"), "POST", "/loads", load, 201)["id"]] = load
         if rng.random() < 0.1:
@@ -134,15 +131,13 @@ def draw_lease():
 def broken_rule():
     if len({(run["pond_id"], run["day"], run["boat"]) for run in runs.values()}) < len(runs):
         return "two runs in a day"
-    left = {run_id: run["sacks"] for run_id, run in runs.items()}
     for load in loads.values():
         for part in load["runs"]:
             if part["run_id"] not in runs:
                 return "a sold run is gone"
             if load["day"] < runs[part["run_id"]]["day"]:
                 return "sold before it was landed"
-            left[part["run_id"]] -= part["sacks"]
-    if min(left.values()) < 0:
+    if min(sacks_left().values()) < 0:
         return "sold twice"
     for run in runs.values():
         if not {run["bait"], "fuel", "labor"} <= {item for item, day in prices if day <= run["day"]}:
@@ -153,18 +148,17 @@ def broken_rule():
 def broken_lease_rule(all_leases):
     for at, lease in enumerate(all_leases):
         if lease["last_day"] == FOR_GOOD and lease["landowner_id"] != ponds[lease["pond_id"]]["landowner_id"]:
-            return "not the pond's landowner"
+            return "hasn't ended, and is with someone else"
         for other in all_leases[:at]:
             share_a_day = max(lease["first_day"], other["first_day"]) <= min(lease["last_day"], other["last_day"])
             if other["pond_id"] == lease["pond_id"] and share_a_day:
                 return "two leases in a day"
 
 
-def wrong_name(lease, request):
+def is_in_wrong_name(lease, request):
     """For a lease that's new, or whose pond or landowner has changed."""
     is_former = request.get("former_landowner") and lease["last_day"] != FOR_GOOD
-    if lease["landowner_id"] != ponds[lease["pond_id"]]["landowner_id"] and not is_former:
-        return "not_the_landowner"
+    return lease["landowner_id"] != ponds[lease["pond_id"]]["landowner_id"] and not is_former
 
 
 def draw_former():
@@ -184,7 +178,7 @@ def attempt(person, method, path, body, table, key, new):
 
 
 def correct_run():
-    untouched = [run_id for run_id, sacks in sacks_left().items() if sacks == runs[run_id]["sacks"]]
+    untouched = untouched_runs()
     person, run_id = someone("hand", "office"), rng.choice(rng.choice([list(runs), untouched or list(runs)]))
     run = runs[run_id]
     if rng.random() < 0.15:
@@ -193,7 +187,7 @@ def correct_run():
         other = draw_run(rng.choice(list(ponds)), run["day"] + timedelta(rng.randint(-3, 3)), rng.choice(BOATS))
         changes = dict(rng.sample(list(other.items()), 3))
         method, new = "PATCH", {**run, **changes}
-    if person.role == "hand" and (run["logged_by"] != person.id or sold(run_id)):
+    if person.role == "hand" and (run["logged_by"] != person.id or run_id not in untouched):
         send(person, method, f"/runs/{run_id}", changes, 403)
         return "not theirs to correct"
     return attempt(person, method, f"/runs/{run_id}", changes, runs, run_id, new)
@@ -204,9 +198,9 @@ def correct_load():
     sacks = {part["run_id"]: part["sacks"] for part in loads[load_id]["runs"] if rng.random() < 0.8}
     for run_id in rng.sample(list(sacks), min(len(sacks), 1)):
         sacks[run_id] = max(1, sacks[run_id] + rng.choice([-1, 0, 1]))
-    left = [run_id for run_id, sacks in sacks_left().items() if sacks]
-    for run_id in rng.sample(left, 1) if left else [rng.choice(list(runs))]:
-        sacks[run_id] = sacks.get(run_id, 0) + max(1, unsold(run_id))
+    left = {run_id: count for run_id, count in sacks_left().items() if count}
+    for run_id in rng.sample(list(left), 1) if left else [rng.choice(list(runs))]:
+        sacks[run_id] = sacks.get(run_id, 0) + left.get(run_id, 1)
     load = draw_load([{"run_id": run_id, "sacks": count} for run_id, count in sacks.items()])
     load["day"] += timedelta(rng.randint(-1, 5))
     return attempt(someone("office"), "PUT", f"/loads/{load_id}", load, loads, load_id, load)
@@ -220,9 +214,10 @@ def remove_price():
 def add_lease():
     lease = draw_lease()
     request = {**lease, **draw_former()}
-    refusal = wrong_name(lease, request) or broken_lease_rule([*leases.values(), lease])
+    wrong_name = is_in_wrong_name(lease, request)
+    refusal = "added in the wrong name" if wrong_name else broken_lease_rule([*leases.values(), lease])
     reply = send(someone("farmer"), "POST", "/leases", request, 409 if refusal else 201)
-    assert (reply.get("code") == "not_the_landowner") == (refusal == "not_the_landowner"), reply
+    assert (reply.get("code") == "not_the_landowner") == wrong_name, reply
     if not refusal:
         leases[reply["id"]] = lease
     return refusal or "POST leases as farmer"
@@ -238,7 +233,7 @@ def correct_lease():
     if new["last_day"] < new["first_day"]:
         send(farmer, "PATCH", f"/leases/{id}", changes, 400)
         return "ends before it begins"
-    if any(new[name] != leases[id][name] for name in ["pond_id", "landowner_id"]) and wrong_name(new, changes):
+    if any(new[name] != leases[id][name] for name in ["pond_id", "landowner_id"]) and is_in_wrong_name(new, changes):
         assert send(farmer, "PATCH", f"/leases/{id}", changes, 409)["code"] == "not_the_landowner"
         return "corrected to the wrong name"
     return attempt(farmer, "PATCH", f"/leases/{id}", changes, leases, id, new)
@@ -278,7 +273,7 @@ def pay(landowner_id, amount):
 
 
 def pay_landowners():
-    """Takes back half of each one's checks, and then pays exactly what they're owed."""
+    """Takes back half of each one's payments, and then pays exactly what they're owed."""
     cent = Decimal("0.01")
     for id in [person.id for person in people if person.role == "landowner"]:
         for payment_id in [key for key, paid in payments.items() if paid["landowner_id"] == id][::2]:
@@ -317,8 +312,9 @@ def ticket_totals(load):
 
 
 def work_out_runs():
+    left = sacks_left()
     for run_id, run in runs.items():
-        run.update(pounds=0, dead_pounds=0, revenue=0, rent=0, owed_to=None, unsold_sacks=unsold(run_id))
+        run.update(pounds=0, dead_pounds=0, revenue=0, rent=0, owed_to=None, unsold_sacks=left[run_id])
         for cost, item, used in [("bait", run["bait"], "bait_pounds"), ("fuel", "fuel", "fuel_gallons"), ("labor", "labor", "labor_hours")]:
             since = max(day for name, day in prices if name == item and day <= run["day"])
             run[f"{cost}_cost"] = rounded(prices[item, since] * run[used], 2)
@@ -445,10 +441,10 @@ def groups(some, by):
 
 def statement(landowner, as_of):
     theirs = [run for run in runs.values() if run["owed_to"] == landowner.id]
-    checks = [paid for paid in payments.values() if paid["landowner_id"] == landowner.id]
-    earlier_runs, earlier_checks = ([row for row in rows if season(row["day"]) < season(as_of)] for rows in [theirs, checks])
-    brought_forward = total(earlier_runs, "rent") - total(earlier_checks, "amount")
-    so_far, paid = this_season(theirs, as_of), total(this_season(checks, as_of), "amount")
+    their_payments = [paid for paid in payments.values() if paid["landowner_id"] == landowner.id]
+    earlier_runs, earlier_payments = ([row for row in rows if season(row["day"]) < season(as_of)] for rows in [theirs, their_payments])
+    brought_forward = total(earlier_runs, "rent") - total(earlier_payments, "amount")
+    so_far, paid = this_season(theirs, as_of), total(this_season(their_payments, as_of), "amount")
     lines = [
         {"pond_id": id, "name": ponds[id]["name"], **{
             name: total([run for run in so_far if run["pond_id"] == id], name)
@@ -497,7 +493,7 @@ def check_lists(person):
     latest = sorted((id for id in runs if runs[id]["pond_id"] in visible), key=lambda id: (runs[id]["day"], id))[::-1]
     check("/ponds", [{"id": id, **ponds[id]} for id in visible])
     check("/runs", [
-        {"id": id, "sacks_sold": sold(id), **fields(runs[id], "bait_pounds fuel_gallons labor_hours logged_by")}
+        {"id": id, "sacks_sold": runs[id]["sacks"] - runs[id]["unsold_sacks"], **fields(runs[id], "bait_pounds fuel_gallons labor_hours logged_by")}
         for id in latest
     ])
     if person.role != "hand":
@@ -608,7 +604,7 @@ with server():
     sell_until(20)
     for day in [date(2025, 9, 10), date(2026, 8, 20), date(2026, 9, 15)]:
         set_prices(day)
-    for run_id in [run_id for run_id in runs if unsold(run_id) == runs[run_id]["sacks"]][::4]:
+    for run_id in untouched_runs()[::4]:
         call("DELETE", f"/runs/{run_id}")
         del runs[run_id]
     check_everything()
@@ -626,6 +622,6 @@ with server():
         "PUT loads as office", "DELETE prices as office", "not theirs to correct", "two runs in a day",
         "a sold run is gone", "sold before it was landed", "sold twice", "no price",
         "POST leases as farmer", "PATCH leases as farmer", "DELETE leases as farmer",
-        "two leases in a day", "not the pond's landowner", "ends before it begins",
-        "not_the_landowner", "corrected to the wrong name",
+        "two leases in a day", "hasn't ended, and is with someone else", "ends before it begins",
+        "added in the wrong name", "corrected to the wrong name",
     }, outcomes
