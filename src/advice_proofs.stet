@@ -14,8 +14,6 @@ proof fn intervals_are_in_order(intervals: [Interval], settled: [Workday]) {
       any interval in intervals { interval.days == days }
     }
   }
-
-  unfold are_intervals_of(intervals, settled)
 }
 
 proof fn pay_is_transitive(runs: [Workday], low: Int, middle: Int, high: Int) {
