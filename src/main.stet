@@ -1,5 +1,5 @@
 // Which Ponds Are Paying: an HTTP service for one crawfish farm. Any number of copies can share the
-// database. NOTES.md lists the rules that must always hold, and README.md says what checks each.
+// database. NOTES.md lists the rules that must always hold, and README.md says what's proved.
 
 import cores
 import keys
