@@ -71,9 +71,9 @@ pub type Tally {
 }
   // However a tally was put together, it comes to the same as adding up all of its runs at once.
   claim adds_up(@all, @runs)
-  claim adds_up(@settled, sold_out(@runs))
+  claim adds_up(@settled, settled_of(@runs))
   claim adds_up(@timed, with_days(@runs))
-  claim adds_up(@settled_and_timed, sold_out(with_days(@runs)))
+  claim adds_up(@settled_and_timed, settled_of(with_days(@runs)))
 
 pub fn no_runs() -> Tally {
   claim result.runs.is_empty()
@@ -165,8 +165,8 @@ pub fn per(hundredths: Int, count: Int) -> Rate? {
 // and every rate is one sum over another.
 pub spec fn are_figures_of(figures: Figures, runs: [Outcome]) -> Bool {
   opaque
-  (rates, settled, timed) = (figures.rates, sold_out(runs), with_days(runs))
-  both = sold_out(timed)
+  (rates, settled, timed) = (figures.rates, settled_of(runs), with_days(runs))
+  both = settled_of(timed)
   adds_up(figures.totals, runs)
     and is_net_of_costs(figures.totals)
     and figures.settled_runs == settled.size
@@ -178,7 +178,7 @@ pub spec fn are_figures_of(figures: Figures, runs: [Outcome]) -> Bool {
     and is_ratio(rates.margin_per_trap_day, margin_of(both), trap_days_of(both))
 }
 
-spec fn sold_out(runs: [Outcome]) -> [Outcome] { runs.filter(run => run.unsold_sacks == 0) }
+spec fn settled_of(runs: [Outcome]) -> [Outcome] { runs.filter(run => run.unsold_sacks == 0) }
 
 spec fn with_days(runs: [Outcome]) -> [Outcome] {
   runs.filter(run => run.days_in_water is not none)

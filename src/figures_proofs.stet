@@ -4,9 +4,9 @@ part of figures
 proof fn tallies_add(first: Tally, second: Tally) {
   spec both = first.runs + second.runs
   claim is_sum(first.all, second.all, both)
-  claim is_sum(first.settled, second.settled, sold_out(both))
+  claim is_sum(first.settled, second.settled, settled_of(both))
   claim is_sum(first.timed, second.timed, with_days(both))
-  claim is_sum(first.settled_and_timed, second.settled_and_timed, sold_out(with_days(both)))
+  claim is_sum(first.settled_and_timed, second.settled_and_timed, settled_of(with_days(both)))
 
   (these, those) = (first.runs, second.runs)
   filters_join(these, those)
@@ -15,7 +15,7 @@ proof fn tallies_add(first: Tally, second: Tally) {
   totals_add(first.all, these, second.all, those)
 
   // those that are settled,
-  totals_add(first.settled, sold_out(these), second.settled, sold_out(those))
+  totals_add(first.settled, settled_of(these), second.settled, settled_of(those))
 
   // those that are timed,
   totals_add(first.timed, with_days(these), second.timed, with_days(those))
@@ -23,9 +23,9 @@ proof fn tallies_add(first: Tally, second: Tally) {
   // and those that are both.
   totals_add(
     first.settled_and_timed,
-    sold_out(with_days(these)),
+    settled_of(with_days(these)),
     second.settled_and_timed,
-    sold_out(with_days(those)),
+    settled_of(with_days(those)),
   )
 }
 
@@ -34,10 +34,10 @@ spec fn is_sum(first: Totals, second: Totals, runs: [Outcome]) -> Bool {
 }
 
 proof fn filters_join(these: [Outcome], those: [Outcome]) {
-  claim sold_out(these + those) == sold_out(these) + sold_out(those)
+  claim settled_of(these + those) == settled_of(these) + settled_of(those)
   claim with_days(these + those) == with_days(these) + with_days(those)
-  claim sold_out(with_days(these + those))
-    == sold_out(with_days(these)) + sold_out(with_days(those))
+  claim settled_of(with_days(these + those))
+    == settled_of(with_days(these)) + settled_of(with_days(those))
 }
 
 proof fn totals_add(first: Totals, these: [Outcome], second: Totals, those: [Outcome]) {
